@@ -1,0 +1,43 @@
+import ./samples { plan_text, small_plan }
+
+// Why the sample plan is refused once it has this change.
+fn refusal(from: Str, to: Str) -> Text {
+  _ = parse(plan_text.replace(from, to)) catch e { return e.reason }
+  "accepted"
+}
+
+fn refusal_of_setting(setting: Str) -> Text { refusal(`"layout"`, setting + `, "layout"`) }
+
+test "a plan is read in hundredths of a millimeter, with defaults for what it leaves out" {
+  plan = parse(plan_text)
+  expect plan.zones[1] == Zone { name: "center", thinnest: 250, thickest: 400, mark: 'c' }
+  expect (plan.step, plan.crash_radius, plan.tolerance) == (5, 10, 500)
+  expect (plan.time_limit, plan.memory_limit) == (1h, 2 << 30)
+  expect plan.targets[1] - plan.targets[0] == 240_000
+}
+
+test "a mistake in the plan is named" {
+  expect refusal(`"min_mm": 2,`, `"min_mm": 3.01,`) == "zone edge: min_mm is above max_mm"
+  expect refusal(`"min_mm": 2,`, `"min_mm": 0,`).contains("zones[0].min_mm")
+  expect refusal(`"min_mm": 2,`, `"min_mm": 2.001,`).contains("zones[0].min_mm")
+  expect refusal("100", "0") == "tone low: hz must be above 0"
+  expect refusal("high", "low") == "two tones have the same name"
+  expect refusal("center", "edge") == "two zones have the same name"
+  expect refusal("center", "--center").contains("must be a letter")
+  expect refusal(`"sim", "--fine"`, "") == "simulator: give a program, and then any arguments"
+  expect refusal("ece", "exe") == "layout: no zone has the mark x"
+  expect refusal(`"c"`, `"e"`) == "two zones have the same mark"
+  expect refusal(`"c"`, `"cc"`) == "zone center: mark must be one character"
+  expect refusal_of_setting(`"jobs": 0`).contains("jobs")
+  expect refusal_of_setting(`"job": 4`).contains("job")
+  expect refusal_of_setting(`"time_limit_seconds": 0`) == "time_limit_seconds: must be above 0"
+  expect refusal_of_setting(`"memory_limit": "lots"`).starts_with("memory_limit: must be a size")
+}
+
+test "a plate is allowed up to both ends of each zone's range" {
+  plan = small_plan()
+  expect plan.allows([200, 400]) and plan.allows([300, 250])
+  expect not plan.allows([199, 300]) and not plan.allows([250, 401]) and not plan.allows([250])
+}
+
+expect small_plan().arguments([205, 300]) == ["edge=2.05", "center=3.00"]
