@@ -1,5 +1,7 @@
-// A small plan that the tests of several modules share.
-import ./plan { Plan }
+// A small plan and its trials, which the tests of several modules share.
+import ./pitch { Pitch }
+import ./plan { Plan, Plate }
+import ./trials { Failure, Finish, Stop, Trial }
 
 pub const plan_text = `
   {
@@ -15,4 +17,20 @@ pub const plan_text = `
 
 pub fn small_plan() -> Plan {
   plan.parse(plan_text) catch e { panic("{e.reason}") }
+}
+
+// A trial of the small plan whose low tone is this many cents sharp, and whose high tone is right.
+pub fn finished(plate: Plate, cents: Int) -> Trial {
+  Trial { plate, outcome: :finished(Finish { tones: tones_off_by(cents), wander: [] }) }
+}
+
+pub fn failed(plate: Plate) -> Trial {
+  Trial { plate, outcome: :failed(Failure { fault: :signal(11), last_line: "" }) }
+}
+
+pub fn stopped(plate: Plate, stop: Stop) -> Trial { Trial { plate, outcome: :stopped(stop) } }
+
+pub fn tones_off_by(cents: Int) -> List<Pitch> {
+  targets = small_plan().targets
+  [targets[0] + cents * 100, targets[1]]
 }

@@ -1,0 +1,148 @@
+// How trials ended, and what follows from that: the best plate, the retries and the crashes.
+import exec
+import json { Json }
+import time
+import ./pitch { Interval, Pitch }
+import ./plan { Length, Plan, Plate, Thickness }
+
+// One run of the simulator. A retry is another trial of the same plate.
+pub data Trial { plate: Plate, outcome: Outcome }
+
+pub Trial is Json
+
+pub type Outcome =
+  | finished(Finish)  // It ran to completion.
+  | failed(Failure)   // It fell over by itself.
+  | stopped(Stop)     // The tuner killed it.
+
+// `wander` says how far its estimates were from `tones`, at each stage of the run.
+pub data Finish { tones: List<Pitch>, wander: List<Interval> }
+
+pub data Failure { fault: Fault, last_line: Text }
+pub type Fault = exit_code(Int) | signal(Int) | no_final_tones
+
+// The last two cases hold the limit that the trial broke.
+pub type Stop = hopeless(Forecast) | too_slow(time.Seconds) | too_large(Int)
+
+// A trial's latest estimate, and how far from that each tone might still have settled.
+pub data Forecast { tones: List<Pitch>, allowance: Size }
+
+pub const failures_in_a_crash = 2
+
+// `stop` is the tuner's reason, if it killed the trial, and `finish` is what the simulator reported
+// as final. Returns none if the status says nothing about the plate, as when nothing was started.
+pub fn outcome_of(
+  stop: Stop?,
+  status: exec.ExitStatus,
+  finish: Finish?,
+  last_line: Str,
+) -> Outcome? {
+  claim (result is some(:finished(_)))
+    == (stop is none and status is :exited(0) and finish is not none)
+  claim if result is some(:finished(kept)) { finish == kept }
+  claim if stop is some(reason) { result is some(:stopped(kept)) and kept == reason }
+  claim (result is some(:failed(_)))
+    == (stop is none and match status {
+      :exited(code) => code != 0 or finish is none
+      :killed(_) => true
+      else => false
+    })
+
+  if stop is some(reason) { return :stopped(reason) }
+  fault: Fault = match status {
+    :exited(0) => if finish is some(whole) { return :finished(whole) } else { :no_final_tones }
+    :exited(code) => :exit_code(code)
+    :killed(signal) => :signal(signal)
+    :not_runnable | :failed(_) | :timed_out | :canceled | :too_large | :needs_terminal => {
+      return none
+    }
+  }
+
+  :failed(Failure { fault, last_line })
+}
+
+// How far the trial's worst tone is from its target, if its plate could be recommended.
+fn Trial.miss(self, plan: Plan) -> Interval? {
+  :finished(finish) = @outcome else return none
+  if not plan.allows(@plate) or finish.tones.size != plan.targets.size { return none }
+  plan.miss(finish.tones)
+}
+
+// A trial's position in the list, and its miss.
+pub data Best { index: Size, miss: Interval }
+
+// The trial to recommend. Of equally good ones, it's the earliest.
+pub fn best(plan: Plan, trials: [Trial]) -> Best? {
+  claim if result is some(chosen) {
+    chosen.index < trials.size
+      and plan.allows(trials[chosen.index].plate)
+      and trials[chosen.index].outcome is :finished(finish)
+      and finish.tones.size == plan.targets.size
+      and chosen.miss == plan.miss(finish.tones)
+  }
+
+  claim every trial in trials {
+    if trial.outcome is :finished(finish)
+        and plan.allows(trial.plate)
+        and finish.tones.size == plan.targets.size {
+      result is some(chosen) and chosen.miss <= plan.miss(finish.tones)
+    }
+  }
+
+  var leader: Best? = none
+  for index, trial in trials {
+    miss = trial.miss(plan) else continue
+    if leader is some(ahead) and ahead.miss <= miss { continue }
+    leader = Best { index, miss }
+  }
+
+  leader
+}
+
+pub fn is_crash(trials: [Trial], plate: Plate) -> Bool {
+  // A plate that has ever finished is no crash.
+  claim every trial in trials {
+    if trial.plate == plate and trial.outcome is :finished(_) { not result }
+  }
+
+  // Otherwise it takes two failures of the simulator's own, whatever the tuner has killed.
+  claim if not trials.any(trial => trial.plate == plate and trial.outcome is :finished(_)) {
+    result == (trials.count(trial => trial.plate == plate and trial.outcome is :failed(_)) >= 2)
+  }
+
+  trials.count(trial => trial.plate == plate and trial.outcome is :failed(_)) >= failures_in_a_crash
+    and not trials.any(trial => trial.plate == plate and trial.outcome is :finished(_))
+}
+
+// The plates on which the simulator crashes repeatably.
+pub fn crashes(trials: [Trial]) -> List<Plate> {
+  claim every plate in result { is_crash(trials, plate) }
+  claim every trial in trials {
+    if trial.outcome is :failed(_) and is_crash(trials, trial.plate) { result.has(trial.plate) }
+  }
+
+  var found = List<Plate>()
+  for trial in trials {
+    if trial.outcome is :failed(_)
+        and not found.has(trial.plate)
+        and is_crash(trials, trial.plate) {
+      found.push(trial.plate)
+    }
+  }
+
+  found
+}
+
+// Whether the plates are within `radius` of each other in every zone.
+pub fn is_near(plate: [Thickness], other: [Thickness], radius: Length) -> Bool {
+  claim result
+    == (plate.size == other.size
+      and every i in 0..plate.size { other[i] - radius <= plate[i] <= other[i] + radius })
+
+  if plate.size != other.size { return false }
+  for i in 0..plate.size {
+    if (plate[i] - other[i]).abs() > radius { return false }
+  }
+
+  true
+}
