@@ -27,6 +27,11 @@ pub fn distance(these: [Pitch], those: [Pitch]) -> Interval {
   widest
 }
 
+pub proof fn triangle(from: [Pitch], via: [Pitch], to: [Pitch]) {
+  require from.size == via.size, via.size == to.size
+  claim distance(from, to) <= distance(via, from) + distance(via, to)
+}
+
 test of_hertz {
   1.0             => 0
   2.0             => 120_000

@@ -24,8 +24,8 @@ pub type Fault = exit_code(Int) | signal(Int) | no_final_tones
 // The last two cases hold the limit that the trial broke.
 pub type Stop = hopeless(Forecast) | too_slow(time.Seconds) | too_large(Int)
 
-// A trial's latest estimate, and how far from that each tone might still have settled.
-pub data Forecast { tones: List<Pitch>, allowance: Size }
+// A trial's latest estimate, the stage that it came at, and how far its last few estimates moved.
+pub data Forecast { tones: List<Pitch>, stage: Size, movement: Interval }
 
 pub const failures_in_a_crash = 2
 

@@ -22,7 +22,7 @@ test "a trial that the tuner killed was stopped, however it then ended" {
 }
 
 test "the best plate has finished, however good a stopped one looked" {
-  perfect = stopped(a, :hopeless(Forecast { tones: tones_off_by(0), allowance: 0 }))
+  perfect = stopped(a, :hopeless(Forecast { tones: tones_off_by(0), stage: 9, movement: 0 }))
   expect best(small_plan(), []) is none
   expect best(small_plan(), [perfect, failed(b)]) is none
   expect best(small_plan(), [perfect, finished(b, 40), finished([200, 250], -30), finished(a, 30)])

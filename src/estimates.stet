@@ -1,0 +1,70 @@
+// The interim estimates of one trial.
+//
+// Trials are compared at the same *stage*, which goes by the number of estimates and not by the
+// clock, so a busy machine makes no trial look slow. Each early estimate is a stage of its own, and
+// later stages hold more and more, so that a simulator that prints millions takes little memory.
+import ./pitch { Interval, Pitch }
+import ./trials { Forecast }
+
+// A stage is longer by one estimate for every this many that came before it.
+const stage_growth = 16
+
+// How many of the latest stages show whether a trial is still moving.
+const recent_stages = 3
+
+// The range that each tone's estimates covered.
+type Span { lowest: List<Pitch>, highest: List<Pitch> }
+
+fn Span.include(edit self, tones: [Pitch]) {
+  for i, tone in tones {
+    @lowest[i] = min(@lowest[i], tone)
+    @highest[i] = max(@highest[i], tone)
+  }
+}
+
+fn Span.farthest_from(self, tones: [Pitch]) -> Interval {
+  max(pitch.distance(@lowest, tones), pitch.distance(@highest, tones))
+}
+
+pub type Estimates {
+  latest: List<Pitch> = [],
+  stages: List<Span> = [],
+  count: Int = 0,
+  next_stage_at: Int = 0,
+}
+
+pub fn Estimates.new() -> Estimates { Estimates {} }
+
+pub fn Estimates.add(edit self, take tones: List<Pitch>) {
+  if @count == @next_stage_at {
+    @stages.push(Span { lowest: tones, highest: tones })
+    @next_stage_at = @count + 1 + @count / stage_growth
+  } else {
+    @stages[@stages.size - 1].include(tones)
+  }
+
+  @count += 1
+  @latest = tones
+}
+
+// Returns none until there are enough estimates to tell how fast they're moving.
+pub fn Estimates.forecast(self) -> Forecast? {
+  if @stages.size < recent_stages { return none }
+  var movement: Interval = 0
+  for span in @stages.last_items(recent_stages) {
+    movement = max(movement, span.farthest_from(@latest))
+  }
+
+  Forecast { tones: @latest, stage: @stages.size - 1, movement }
+}
+
+// For each stage, the farthest that an estimate was from the settled tones, then or later. Counting
+// the later ones keeps an estimate that swings through the answer from looking settled.
+pub fn Estimates.wander(self, settled: [Pitch]) -> List<Interval> {
+  var distances = @stages.map(span => span.farthest_from(settled))
+  for stage in reverse 1..distances.size {
+    distances[stage - 1] = max(distances[stage - 1], distances[stage])
+  }
+
+  distances
+}
