@@ -1,0 +1,64 @@
+// What one run of the simulator has said so far.
+import ./estimates { Estimates }
+import ./lines { Lines }
+import ./pitch { Pitch }
+import ./trials { Finish, Forecast }
+
+// How much of a line is kept to explain a failure.
+const max_remark_bytes = 200
+
+pub type Transcript {
+  tone_names: List<Text>,
+  output: Lines = Lines.new(),
+  errors: Lines = Lines.new(),
+  estimates: Estimates = Estimates.new(),
+  final_tones: List<Pitch>? = none,
+  last_remark: Text? = none,
+  last_error: Text? = none,
+}
+
+pub fn Transcript.new(take tone_names: List<Text>) -> Transcript { Transcript { tone_names } }
+
+// Finds NAME=HERTZ for every one of the names. Any other words are ignored.
+fn tones_in(line: Str, names: [Text]) -> List<Pitch>? {
+  var tones = List<Pitch>()
+  for name in names {
+    word = try line.words().first_where(each => each.starts_with("{name}="))
+    tones.push(try pitch.of_hertz(try word[name.size + 1..].to_float()))
+  }
+
+  tones
+}
+
+pub fn Transcript.add_output(edit self, bytes: [u8]) {
+  @output.add(bytes, line => {
+    match (line.words().first(), tones_in(line, @tone_names)) {
+      (some("estimate"), some(tones)) => @estimates.add(tones)
+      (some("final"), some(tones)) => @final_tones = tones
+      else => @last_remark = line.first_bytes(max_remark_bytes)
+    }
+  })
+}
+
+pub fn Transcript.add_errors(edit self, bytes: [u8]) {
+  @errors.add(bytes, line => @last_error = line.first_bytes(max_remark_bytes))
+}
+
+// Call this when the simulator has exited, since its last line needn't end in a newline.
+pub fn Transcript.close(edit self) {
+  @add_output("\n")
+  @add_errors("\n")
+}
+
+// Returns none once the final tones are in, since there's then nothing to gain by cutting it short.
+pub fn Transcript.forecast(self) -> Forecast? {
+  if @final_tones is none { @estimates.forecast() } else { none }
+}
+
+pub fn Transcript.finish(self) -> Finish? {
+  tones = try @final_tones
+  Finish { tones, wander: @estimates.wander(tones) }
+}
+
+// The line that's likeliest to say what went wrong.
+pub fn Transcript.last_line(self) -> Str { @last_error else @last_remark else "" }
