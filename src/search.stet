@@ -1,0 +1,46 @@
+// Chooses the next trial. It keeps no state of its own, so a resumed search loses nothing.
+import random
+import ./plan { Plan, Plate }
+import ./proposals
+import ./space { Space }
+import ./trials { Trial }
+
+// One new plate in this many is never cut short. Otherwise slow starters could all be cut before
+// they settled, and their wander would never be learned.
+const full_run_interval = 10
+
+pub data Choice { plate: Plate, may_be_cut_short: Bool }
+
+// Returns none if there's no plate left to try.
+pub fn choose(plan: Plan, history: [Trial], running: [Plate]) -> Choice? {
+  claim if result is some(choice) { plan.allows(choice.plate) }
+  claim if result is some(choice) {
+    every trial in history {
+      if trial.outcome is :failed(_) and trials.is_crash(history, trial.plate) {
+        not trials.is_near(choice.plate, trial.plate, plan.crash_radius)
+      }
+    }
+  }
+
+  // A retry is never cut short, since it has to show whether the failure repeats.
+  claim if result is some(choice) and choice.may_be_cut_short {
+    every trial in history { trial.plate != choice.plate }
+  }
+
+  room = Space.new(plan, history, running)
+  number = history.size + running.size
+  plate = try candidate(plan, history, room, number)
+  if not room.is_open(plan, plate) { panic("only open plates are proposed") }
+
+  is_new = history.all(trial => trial.plate != plate)
+  Choice { plate, may_be_cut_short: is_new and number % full_run_interval != 0 }
+}
+
+fn candidate(plan: Plan, history: [Trial], room: Space, number: Int) -> Plate? {
+  for trial in history {
+    if trial.outcome is :failed(_) and room.is_open(plan, trial.plate) { return trial.plate }
+  }
+
+  var rng = random.stream(plan.seed, number)
+  proposals.propose(plan, history, room, edit rng) else room.find_open(plan)
+}

@@ -1,0 +1,86 @@
+import ./cutoff
+import ./estimates { Estimates }
+import ./pitch { Pitch }
+import ./samples { failed, finished, small_plan, stopped }
+import ./toy
+import ./trials { Finish }
+
+const a: Plate = [250, 300]
+
+test "a failure is retried next, in full, and by one trial only" {
+  plan = small_plan()
+  expect choose(plan, [failed(a)], []) == Choice { plate: a, may_be_cut_short: false }
+  expect choose(plan, [failed(a)], [a])?.plate != a
+  expect choose(plan, [failed(a), failed(a)], [])?.plate != a
+  expect choose(plan, [failed(a), stopped(a, :too_slow(1h))], [])?.plate != a
+}
+
+test "every plate is tried once, and then there are no more" (seed: Int) {
+  plan = Plan { ..small_plan(), step: 45, seed }
+  var history = List<Trial>(), full_runs = 0
+  while choose(plan, history, []) is some(choice) {
+    history.push(finished(choice.plate, choice.plate[0] - choice.plate[1]))
+    if not choice.may_be_cut_short { full_runs += 1 }
+  }
+
+  expect history.size == 12 and Set.of(history.map(trial => trial.plate)).size == 12
+  expect full_runs == 2
+}
+
+fn pitches(frequencies: [F64]) -> List<Pitch> {
+  frequencies.map(hertz => pitch.of_hertz(hertz) else panic("the toy's tones are positive"))
+}
+
+// What would come of running the toy, without the processes.
+fn toy_trial(plan: Plan, history: [Trial], choice: Choice) -> Trial {
+  plate = choice.plate
+  match toy.vice_of(plate) {
+    some(:crashes) => return failed(plate)
+    some(:stalls) => return stopped(plate, :too_slow(plan.time_limit))
+    some(:hoards_memory) => return stopped(plate, :too_large(plan.memory_limit))
+    none => {}
+  }
+
+  rule = if choice.may_be_cut_short { cutoff.learn(plan, history) } else { none }
+  var seen = Estimates.new()
+  for estimate in toy.estimates(plate) {
+    seen.add(pitches(estimate))
+    if rule is some(known)
+        and seen.forecast() is some(forecast)
+        and known.is_hopeless(plan, forecast) {
+      return stopped(plate, :hopeless(forecast))
+    }
+  }
+
+  tones = pitches(toy.frequencies(plate))
+  Trial { plate, outcome: :finished(Finish { tones, wander: seen.wander(tones) }) }
+}
+
+// Searches with as many trials under way as the plan has jobs.
+fn search_toy(plan: Plan) -> List<Trial> {
+  var history = List<Trial>(), running = List<Choice>()
+  while history.size < plan.max_trials {
+    if trials.best(plan, history) is some(best) and best.miss <= plan.tolerance { break }
+    while running.size < plan.jobs {
+      running.push(
+        choose(plan, history, running.map(each => each.plate)) else panic("there's room")
+      )
+    }
+
+    history.push(toy_trial(plan, history, running.remove(0)))
+  }
+
+  history
+}
+
+test "the example's targets are reached, next to the crashes, and no winner is cut short" {
+  set_time_limit(120s)
+  plan = Plan { ..plan.parse(toy.example_plan("toy")), seed: each(1..=30) }
+  history = search_toy(plan)
+  expect trials.best(plan, history) is some(best) and best.miss <= plan.tolerance
+  for index, trial in history {
+    if trial.outcome is not :stopped(:hopeless(_)) { continue }
+    miss = plan.miss(pitches(toy.frequencies(trial.plate)))
+    expect trials.best(plan, history[..index]) is some(best) and best.miss < miss
+  }
+}
