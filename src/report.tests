@@ -1,0 +1,52 @@
+import ./samples { failed, finished, small_plan, stopped, tones_off_by }
+import ./trials { Forecast }
+
+const a: plan.Plate = [250, 300]
+
+test "the map is of the best finished trial" {
+  history = [
+    finished(a, 9),
+    finished([205, 395], -4),
+    failed([300, 250]),
+    stopped(a, :too_slow(1s)),
+  ]
+  expect thickness_map(small_plan(), history) == """
+    Thickness map, from trial 2. Every tone is within the tolerance of 5.0 cents.
+
+          2.05
+     2.05 3.95 2.05
+
+    Zone    Carve to       Allowed
+    edge     2.05 mm  2.00 to 3.00
+    center   3.95 mm  2.50 to 4.00
+
+    Tone  Simulated    Target  Cents
+    low     99.8 Hz  100.0 Hz   -4.0
+    high   400.0 Hz  400.0 Hz   +0.0
+
+    Trials: 2 finished, 0 cut short, 1 killed at a limit, 1 failed.
+    Repeatable crashes: 0.
+
+    """
+}
+
+test "the map says so if the targets were missed, or if there's no plate" {
+  expect thickness_map(small_plan(), [finished(a, 5)]).contains("Every tone is within")
+  expect thickness_map(small_plan(), [finished(a, 6)]).contains("It MISSES the tolerance of 5.0")
+  expect thickness_map(small_plan(), [failed(a)]).starts_with("No plate to recommend")
+}
+
+fn ending(history: [Trial]) -> Text {
+  latest_trial(small_plan(), history).trim_prefix("trial {history.size}  edge=2.50 center=3.00  ")
+}
+
+test "each way that a trial can end has its line" {
+  forecast = Forecast { tones: tones_off_by(90), stage: 4, movement: 9 }
+  expect ending([finished(a, 9)]) == "9.0 cents off, the best so far"
+  expect ending([finished([200, 250], 1), finished(a, 9)]) == "9.0 cents off"
+  expect ending([failed(a)]) == "failed (SIGSEGV)"
+  expect ending([failed(a), failed(a)]) == "crashed again, so nearby plates are forbidden (SIGSEGV)"
+  expect ending([stopped(a, :hopeless(forecast))]) == "cut short, heading for 90.0 cents off"
+  expect ending([stopped(a, :too_slow(1s))]) == "killed at the time limit"
+  expect ending([stopped(a, :too_large(1))]) == "killed at the memory limit"
+}

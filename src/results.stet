@@ -1,0 +1,59 @@
+// The folder that a search is kept in.
+import io
+import json { Json }
+import ./plan { Plan }
+import ./trials { Trial }
+
+// The trials mean something only for this simulator, and for these zones and tones in this order.
+// The rest of the plan may change between runs.
+data Saved { simulator: List<Text>, zones: List<Text>, tones: List<Text>, trials: List<Trial> }
+
+Saved is Json { is_saved = true }
+
+pub data Unusable { reason: Text }
+
+fn saved_for(plan: Plan, history: [Trial]) -> Saved {
+  zones = plan.zones.map(zone => zone.name)
+  Saved { simulator: plan.simulator, zones, tones: plan.tone_names, trials: history }
+}
+
+fn fits(trial: Trial, plan: Plan) -> Bool {
+  trial.plate.size == plan.zones.size and match trial.outcome {
+    :finished(finish) => finish.tones.size == plan.targets.size
+    :stopped(:hopeless(forecast)) => forecast.tones.size == plan.targets.size
+    :failed(_) | :stopped(:too_slow(_) | :too_large(_)) => true
+  }
+}
+
+fn decode(source: [u8], plan: Plan) -> List<Trial> {
+  saved = json.decode_saved<Saved>(source) catch e { fail Unusable { reason: "it's damaged: {e}" } }
+  expected = saved_for(plan, [])
+  for (what, found, wanted) in [
+    ("simulator", saved.simulator, expected.simulator),
+    ("zones", saved.zones, expected.zones),
+    ("tones", saved.tones, expected.tones),
+  ] {
+    if found != wanted {
+      fail Unusable { reason: "it's for the {what} `{found.join(" ")}`, so use another folder" }
+    }
+  }
+
+  if not saved.trials.all(trial => fits(trial, plan)) {
+    fail Unusable { reason: "it's damaged: a trial has the wrong number of zones or tones" }
+  }
+
+  saved.trials
+}
+
+pub fn trials_file(folder: Path) -> Path { "{folder}/trials.json" }
+
+// Returns no trials if none have been saved yet.
+pub fn load(folder: Path, plan: Plan) -> List<Trial> {
+  source = io.read(trials_file(folder)) catch io.Error { reason: :missing, .. } { return [] }
+  decode(source, plan)
+}
+
+// After a crash or a power cut, the file has either the earlier trials or all of these.
+pub fn save(folder: Path, plan: Plan, history: [Trial]) {
+  io.save(trials_file(folder), json.encode(saved_for(plan, history)))
+}

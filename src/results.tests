@@ -1,0 +1,40 @@
+import system { Disks, FakeDisk }
+import ./samples { failed, finished, small_plan, stopped, tones_off_by }
+import ./trials { Forecast }
+
+with Fs, Disk, Disks, FileInfo, FileControl = FakeDisk.new()
+
+fn one_of_each() -> List<Trial> {
+  plate: plan.Plate = [250, 300]
+  [
+    finished(plate, 7),
+    failed(plate),
+    stopped(plate, :hopeless(Forecast { tones: tones_off_by(90), stage: 4, movement: 9 })),
+    stopped(plate, :too_slow(1500ms)),
+    stopped(plate, :too_large(1 << 30)),
+  ]
+}
+
+test "trials are read back as they were saved, even once the targets have changed" {
+  io.make_folders("out")
+  expect load("out", small_plan()).is_empty()
+  save("out", small_plan(), one_of_each())
+  expect load("out", Plan { ..small_plan(), targets: [1, 2], max_trials: 9 }) == one_of_each()
+}
+
+test "another simulator's trials, or other zones' or tones', are refused" {
+  plan = small_plan()
+  source = json.encode(saved_for(plan, one_of_each()))
+  expect decode(source, Plan { ..plan, simulator: ["sim"] }) fails Unusable {
+    reason: "it's for the simulator `sim --fine`, so use another folder",
+  }
+
+  expect decode(source, Plan { ..plan, zones: plan.zones.reversed() }) fails Unusable { .. }
+  expect decode(source, Plan { ..plan, tone_names: ["high", "low"] }) fails Unusable { .. }
+}
+
+test "a damaged file is refused, and isn't taken for an empty one" {
+  source = json.encode(saved_for(small_plan(), one_of_each()))
+  damaged = each("", source[..source.size - 1], source.replace("250,300", "250"))
+  expect decode(damaged, small_plan()) fails Unusable { .. }
+}
