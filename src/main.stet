@@ -1,14 +1,23 @@
 // The command line.
 import cli
 import io
+import sockets
 import system
 import unix
+import ./plan { Plan }
+import ./report
+import ./results
+import ./runs
 import ./toy
+import ./trials { Trial }
+import ./tuner
 
 // Searches for the plate thicknesses that give a violin maker her target tones.
 type Action =
-  | example                      // print a plan that tries the toy simulator
-  | toy(zones: List<Text>, Toy)  // run the toy simulator on one plate, given as ZONE=MM
+  | tune(plan: cli.File, folder: cli.File)  // search, or go on with the search that's in the folder
+  | show(plan: cli.File, folder: cli.File)  // print the thickness map of the best plate so far
+  | example                                 // print a plan that tries the toy simulator
+  | toy(zones: List<Text>, Toy)             // run the toy simulator on one plate, given as ZONE=MM
 
 data Toy {
   step_time: Duration = 50ms,  // how long each estimate takes
@@ -19,8 +28,46 @@ type Percent = Int where 0 <= it <= 100
 
 Action is cli.Cli
 
+// How long there is after a signal to kill the simulators and write the map.
+const shutdown_time = 15s
+
 fn complain(exit_code: u8, message: Str) -> u8 {
   io.report(exit_code, "platetune: {system.unquoted_line(message)}")
+}
+
+// Prints the map, and returns 0 if its plate meets the targets.
+fn print_map(plan: Plan, history: [Trial]) -> u8 {
+  io.write_stdout(report.thickness_map(plan, history))
+  if trials.meets_targets(plan, history) { 0 } else { 1 }
+}
+
+fn show(plan_file: Path, folder: Path) -> u8 {
+  wanted = plan.parse(io.read(plan_file))
+  if not io.exists(folder) { fail io.error(folder, :missing) }
+  print_map(wanted, results.load(folder, wanted))
+}
+
+fn tune(plan_file: Path, folder: Path) -> u8 {
+  wanted = plan.parse(io.read(plan_file))
+  io.make_folders(folder)
+  _lock = io.lock("{folder}/", 0s) catch io.Error { reason: :busy, .. } {
+    return complain(2, "another tuner is using {folder.display()}")
+  }
+
+  earlier = results.load(folder, wanted)
+  if not earlier.is_empty() {
+    io.print_error("resuming after {earlier.size.with_noun("trial", "trials")}")
+  }
+
+  ((ending, history), received) = sockets.until_signal([:int, :term, :hup], shutdown_time, () => {
+    tuner.run(wanted, folder, earlier)
+  })
+
+  if received is some(signal) { Signals.exit_with_signal(signal) }
+
+  io.print_error(ending.message)
+  results.save_map(folder, report.thickness_map(wanted, history))
+  print_map(wanted, history)
 }
 
 fn print_example() -> u8 {
@@ -40,10 +87,23 @@ fn run_toy(zones: [Text], options: Toy) -> u8 {
   toy.run(plate, options.step_time, options.flakiness)
 }
 
-fn main() -> u8 {
-  action = cli.read<Action>("platetune") catch e { return cli.report(e) }
+fn perform(action: Action) -> u8 {
   match action {
+    :tune(plan_file, folder) => tune(plan_file.path(), folder.path())
+    :show(plan_file, folder) => show(plan_file.path(), folder.path())
     :example => print_example()
     :toy(zones, options) => run_toy(zones, options)
+  }
+}
+
+fn main() -> u8 {
+  action = cli.read<Action>("platetune") catch e { return cli.report(e) }
+  perform(action) catch failure {
+    complain(2, match failure {
+      plan.Invalid(e) => "the plan has a mistake: {e.reason}"
+      results.Unusable(e) => "can't go on from the folder's trials.json: {e.reason}"
+      runs.CannotRun(e) => "can't run the simulator: {e.reason}"
+      io.Error(e) => "{e}"
+    })
   }
 }

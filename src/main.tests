@@ -1,7 +1,181 @@
 // These tests run the real main on a simulated machine.
-import server/scenarios { CommandResult, run_command }
+import exec { Script, ScriptStep }
+import server/scenarios { CommandResult, read_file, run_command, start_command, write_file }
+
+const tune_command = "tune plan.json out"
+
+// A plan with one zone, whose plates go from 2.00 mm in steps of 0.10, and one tone of 100 Hz.
+fn write_plan(max_mm: Str, settings: Str = `"jobs": 3`) {
+  zones = `"zones": [{"name": "top", "min_mm": 2, "max_mm": ` + max_mm + `}]`
+  write_file(
+    "plan.json",
+    `{"simulator": ["sim"], "tones": [{"name": "tap", "hz": 100}], "step_mm": 0.1, `
+      + `"time_limit_seconds": 10, `
+      + "{zones}, {settings}}",
+  )
+}
 
 fn with_tool(scene: fn()) { scenarios.run(main, autostart: false, scene) }
+
+// Prints an estimate every 100 ms, and then the same frequency as its final one.
+fn steady(hertz: Int, estimates: Int = 4) -> Script {
+  var steps = List<ScriptStep>()
+  for _ in 0..estimates {
+    steps.extend([:sleep(100ms), :stdout("estimate tap={hertz}\r\n")])
+  }
+
+  steps.push(:stdout("final tap={hertz}\r\n"))
+  Script { steps }
+}
+
+// It looks perfect until it falls over.
+fn crashing() -> Script { Script { ..steady(100), code: 3 } }
+
+fn hanging() -> Script {
+  Script { steps: [:stdout("final tap=100\r\n"), :sleep(24h)], ignores_signals: true }
+}
+
+fn starts_of(calls: [List<Text>], plate: Str) -> Int {
+  calls.count(words => words == ["sim", plate])
+}
+
+fn saved_trials() -> Int { (read_file("out/trials.json") else "").count(`"plate"`) }
+
+// How many saved trials ended in this way, for each of the first three plates.
+fn saved_outcomes(kind: Str) -> List<Int> {
+  saved = read_file("out/trials.json") else ""
+  [200, 210, 220].map(top => saved.count("[{top}]," + `"outcome":{"` + kind))
+}
+
+test "the search ends at the first plate that's on target, and leaves its map" with scenarios {
+  with_tool(() => {
+    write_plan("2.2")
+    Exec.register("sim", hanging())
+    Exec.register("sim", steady(100), ["top=2.10"])
+    result = run_command(tune_command)
+    expect result.exit_code == 0 and result.stdout.contains("top    2.10 mm")
+    expect result.stderr
+      == "trial 1  top=2.10  0.0 cents off, the best so far\nthe targets are met\n"
+    expect read_file("out/map.txt") == result.stdout
+    expect run_command("show plan.json out") == CommandResult { stdout: result.stdout }
+
+    // There's nothing more to do.
+    expect run_command(tune_command).stdout == result.stdout and Exec.calls.size == 3
+  })
+}
+
+test "a crash is retried once, and is never recommended" with scenarios {
+  with_tool(() => {
+    write_plan("2.4", `"jobs": 1, "crash_radius_mm": 0.4`)
+    Exec.register("sim", crashing())
+    result = run_command(tune_command)
+    expect result.exit_code == 1 and result.stdout.starts_with("No plate to recommend")
+    expect Exec.calls.size == 2 and Exec.calls[0] == Exec.calls[1]
+    expect result.stderr.ends_with("every plate has been tried or is forbidden\n")
+  })
+}
+
+test "a trial that succeeds on retry, or that's killed at the time limit, forbids nothing"
+    with scenarios {
+  with_tool(() => {
+    write_plan("2.4", `"jobs": 2, "crash_radius_mm": 0.4`)
+    Exec.register("sim", hanging())
+    Exec.register("sim", steady(103), ["top=2.20"])
+    Exec.register_once("sim", crashing(), ["top=2.20"])
+    Exec.register_once("sim", crashing(), ["top=2.30"])
+    result = run_command(tune_command)
+    expect result.exit_code == 1 and result.stdout.contains("top    2.20 mm")
+    expect result.stdout.ends_with(
+      "1 finished, 0 cut short, 4 killed at a limit, 2 failed.\nRepeatable crashes: 0.\n"
+    )
+    expect starts_of(Exec.calls, "top=2.20") == 2 and starts_of(Exec.calls, "top=2.30") == 2
+  })
+}
+
+test "hopeless trials are cut short, apart from one in ten" with scenarios {
+  with_tool(() => {
+    write_plan("4", `"jobs": 1, "max_trials": 15`)
+    Exec.register("sim", steady(150, estimates: 50))
+    for _ in 0..5 { Exec.register_once("sim", steady(102)) }
+    result = run_command(tune_command)
+    expect result.stdout.contains("6 finished, 9 cut short, 0 killed at a limit, 0 failed.")
+    expect result.stderr.ends_with("max_trials is used up, so raise it to go on\n")
+    expect Exec.calls.size == 15
+  })
+}
+
+test "an interrupted search keeps what had ended, and goes on from there" with scenarios {
+  with_tool(() => {
+    write_plan("2.2")
+    Exec.register("sim", steady(110, estimates: 50))
+    Exec.register("sim", steady(105), ["top=2.00"])
+    first = start_command(tune_command)
+    scenarios.wait(2s)
+    expect Exec.calls.size == 3
+    expect run_command(tune_command)
+      == CommandResult { exit_code: 2, stderr: "platetune: another tuner is using out\n" }
+    expect run_command("show plan.json out").stdout.contains("top    2.00 mm")
+
+    first.signal(:int)
+    expect first.wait_for_exit(1s) == 130 and saved_trials() == 1
+    expect first.stdout().contains("top    2.00 mm")
+    expect run_command(tune_command).stdout
+      .contains("3 finished, 0 cut short, 0 killed at a limit, 0 failed")
+    expect starts_of(Exec.calls, "top=2.00") == 1 and starts_of(Exec.calls, "top=2.10") == 2
+  })
+}
+
+test "whatever fails, no reported trial is lost, and the search can be completed" with scenarios {
+  with_tool(() => {
+    write_plan("2.2", `"jobs": 2, "crash_radius_mm": 0`)
+    Exec.register("sim", steady(110, estimates: 1))
+    Exec.register("sim", steady(105, estimates: 2), ["top=2.10"])
+    first = simulate(() => run_command(tune_command))
+    expect saved_trials() >= first.stderr.count("cents off")
+
+    // A fault may also hang a simulator, or kill it from outside. Twice killed is a crash.
+    kills = saved_outcomes("failed")
+    hangs = saved_outcomes("stopped")
+    crashes = kills.count(count => count == 2)
+    second = run_command(tune_command)
+    expect second.exit_code == 1
+    expect second.stdout.contains("top    2.10 mm") == (kills[1] < 2 and hangs[1] == 0)
+    expect second.stdout.ends_with(
+      "{3 - crashes - hangs.sum()} finished, 0 cut short, {hangs.sum()} killed at a limit, "
+        + "{kills.sum()} failed.\nRepeatable crashes: {crashes}.\n"
+    )
+  })
+}
+
+test "a simulator that can't be started is no crash" with scenarios {
+  with_tool(() => {
+    write_plan("2.2")
+    Exec.only_scripts = true
+    expect run_command(tune_command) == CommandResult {
+      exit_code: 2,
+      stderr: "platetune: can't run the simulator: no such file or folder\n",
+    }
+
+    expect saved_trials() == 0
+  })
+}
+
+test "a bad plan or damaged results stop it before anything runs" with scenarios {
+  with_tool(() => {
+    expect run_command(tune_command).exit_code == 2
+    write_plan("1.9")
+    expect run_command(tune_command) == CommandResult {
+      exit_code: 2,
+      stderr: "platetune: the plan has a mistake: zone top: min_mm is above max_mm\n",
+    }
+
+    write_plan("2.2")
+    expect run_command("show plan.json out").exit_code == 2
+    write_file("out/trials.json", "oops")
+    expect run_command(tune_command).stderr.contains("it's damaged")
+    expect read_file("out/trials.json") == "oops" and Exec.calls.is_empty()
+  })
+}
 
 test "the toy prints its estimates and then its tones" with scenarios {
   with_tool(() => {

@@ -100,7 +100,7 @@ pub fn thickness_map(plan: Plan, history: [Trial]) -> Text {
 
   trial = history[best.index]
   :finished(finish) = trial.outcome else panic("the best trial has finished")
-  verdict = if best.miss <= plan.tolerance { "Every tone is within" } else { "It MISSES" }
+  verdict = if trials.meets_targets(plan, history) { "Every tone is within" } else { "It MISSES" }
   var sections: List<Text> = [
     "Thickness map, from trial {best.index + 1}. {verdict} the tolerance of {cents_text(plan.tolerance)} cents.\n",
   ]

@@ -45,7 +45,7 @@ fn decode(source: [u8], plan: Plan) -> List<Trial> {
   saved.trials
 }
 
-pub fn trials_file(folder: Path) -> Path { "{folder}/trials.json" }
+fn trials_file(folder: Path) -> Path { "{folder}/trials.json" }
 
 // Returns no trials if none have been saved yet.
 pub fn load(folder: Path, plan: Plan) -> List<Trial> {
@@ -57,3 +57,5 @@ pub fn load(folder: Path, plan: Plan) -> List<Trial> {
 pub fn save(folder: Path, plan: Plan, history: [Trial]) {
   io.save(trials_file(folder), json.encode(saved_for(plan, history)))
 }
+
+pub fn save_map(folder: Path, map: Str) { io.save("{folder}/map.txt", map) }

@@ -99,6 +99,10 @@ pub fn best(plan: Plan, trials: [Trial]) -> Best? {
   leader
 }
 
+pub fn meets_targets(plan: Plan, trials: [Trial]) -> Bool {
+  best(plan, trials) is some(chosen) and chosen.miss <= plan.tolerance
+}
+
 pub fn is_crash(trials: [Trial], plate: Plate) -> Bool {
   // A plate that has ever finished is no crash.
   claim every trial in trials {

@@ -1,0 +1,91 @@
+// The loop that runs a search.
+import io
+import tasks
+import ./cutoff { Cutoff }
+import ./plan { Plan }
+import ./report
+import ./results
+import ./runs { Runs }
+import ./search
+import ./trials { Trial }
+
+pub table Ending | message: Str {
+  on_target      | "the targets are met"
+  out_of_trials  | "max_trials is used up, so raise it to go on"
+  out_of_plates  | "every plate has been tried or is forbidden"
+  interrupted    | "interrupted, so run the same command to go on"
+}
+
+// `rule` and `is_on_target` follow from the history, and are worked out whenever that changes.
+type Tuner {
+  plan: read Plan,
+  folder: Path,
+  history: List<Trial>,
+  runs: Runs,
+  rule: Cutoff? = none,
+  is_on_target: Bool = false,
+}
+
+// Goes on from `history`, and returns it with the new trials. No simulator outlives this call.
+pub fn run(plan: Plan, folder: Path, take history: List<Trial>) -> (Ending, List<Trial>) {
+  var tuner = Tuner { plan, folder, history, runs: Runs.new() }
+  ending = tuner.search() catch e {
+    tuner.runs.abandon()
+    fail e
+  }
+
+  tuner.runs.abandon()
+  (ending, tuner.history)
+}
+
+fn Tuner.search(edit self) -> Ending {
+  @review()
+  while not @is_on_target {
+    @start_trials()
+    if @runs.count() == 0 {
+      return if @history.size >= @plan.max_trials { :out_of_trials } else { :out_of_plates }
+    }
+
+    if not @watch_until_one_ends() { return :interrupted }
+  }
+
+  :on_target
+}
+
+fn Tuner.review(edit self) {
+  @rule = cutoff.learn(@plan, @history)
+  @is_on_target = trials.meets_targets(@plan, @history)
+}
+
+fn Tuner.start_trials(edit self) {
+  while @runs.count() < @plan.jobs and @history.size + @runs.count() < @plan.max_trials {
+    choice = search.choose(@plan, @history, @runs.plates()) else return
+    @runs.start(@plan, choice)
+  }
+}
+
+// Returns false if the task was canceled first.
+fn Tuner.watch_until_one_ends(edit self) -> Bool {
+  count = @history.size
+  while @history.size == count {
+    @runs.wait()
+
+    // The signal may have reached the simulators too, as at a shutdown, so their deaths don't
+    // count.
+    if tasks.is_canceled() { return false }
+    while @runs.next_ended(@plan) is some(trial) { @record(trial) }
+    if @rule is some(rule) { @runs.cut_hopeless_short(@plan, rule) }
+  }
+
+  true
+}
+
+fn Tuner.record(edit self, take trial: Trial) {
+  // A trial is reported only once it's safely on disk.
+  claim before io.print_error(_) { results.save returned _ }
+
+  @history.push(trial)
+  as_cleanup(() => results.save(@folder, @plan, @history))
+  io.print_error(report.latest_trial(@plan, @history))
+  @review()
+}
