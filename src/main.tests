@@ -15,7 +15,9 @@ fn write_plan(max_mm: Str, settings: Str = `"jobs": 3`) {
   )
 }
 
-fn with_tool(scene: fn()) { scenarios.run(main, autostart: false, scene) }
+fn with_tool(scene: fn()) {
+  scenarios.run(main, autostart: false, files: [("/proc/uptime", "")], scene)
+}
 
 // Prints an estimate every 100 ms, and then the same frequency as its final one.
 fn steady(hertz: Int, estimates: Int = 4) -> Script {

@@ -1,7 +1,10 @@
 // The simulator's processes.
 import children { Children }
 import exec
+import tasks
+import unix
 import ./cutoff { Cutoff }
+import ./memory { ProcessTable }
 import ./plan { Plan, Plate }
 import ./search { Choice }
 import ./transcript { Transcript }
@@ -10,12 +13,20 @@ import ./trials { Stop, Trial }
 // This is no fault of any plate's, so it ends the search and nothing is recorded.
 pub data CannotRun { reason: Text }
 
+const memory_check_interval = 100ms
+
 // `stop` is set before the tuner kills the run, so that its death isn't taken for a crash.
 type Run { choice: Choice, transcript: Transcript, stop: Stop? = none }
 
-pub type Runs { processes: Children<Plate>, by_plate: Map<Plate, Run> = Map() }
+pub type Runs {
+  processes: Children<Plate>,
+  by_plate: Map<Plate, Run> = Map(),
+  next_memory_check: MonotonicTime,
+}
 
-pub fn Runs.new() -> Runs { Runs { processes: Children<Plate>.new(max_queued_bytes: 0) } }
+pub fn Runs.new() -> Runs {
+  Runs { processes: Children<Plate>.new(max_queued_bytes: 0), next_memory_check: Clock.monotonic() }
+}
 
 pub fn Runs.plates(self) -> List<Plate> { @by_plate.keys() }
 
@@ -48,8 +59,11 @@ pub fn Runs.start(edit self, plan: Plan, choice: Choice) {
   @by_plate[choice.plate] = Run { choice, transcript: Transcript.new(plan.tone_names) }
 }
 
-// Waits until some simulator has written or ended, or the task is canceled.
-pub fn Runs.wait(edit self) { @processes.wait() }
+// Waits until some simulator has written or ended, it's time to check their memory, or the task is
+// canceled.
+pub fn Runs.wait(edit self) {
+  tasks.limit_waits(@next_memory_check - Clock.monotonic(), () => @processes.wait())
+}
 
 // Takes in what the simulators have written, and returns the next trial that has ended.
 pub fn Runs.next_ended(edit self, plan: Plan) -> Trial? {
@@ -96,6 +110,21 @@ pub fn Runs.cut_hopeless_short(edit self, plan: Plan, rule: Cutoff) {
       @processes.stop(plate)
     }
   }
+}
+
+// Does nothing until the next check is due.
+pub fn Runs.enforce_memory_limit(edit self, limit: Int) {
+  if Clock.monotonic() < @next_memory_check { return }
+  table = ProcessTable.read()
+  for plate, edit run in @by_plate {
+    child = @processes.child(plate) else continue
+    if run.stop is none and table.is_over_limit(Exec.pid(child), Process.pid(), limit) {
+      run.stop = :too_large(limit)
+      @processes.stop(plate)
+    }
+  }
+
+  @next_memory_check = Clock.monotonic() + memory_check_interval
 }
 
 // Kills whatever is still running, and waits until it's gone. Those trials are forgotten.

@@ -30,8 +30,13 @@ type Tuner {
 pub fn run(plan: Plan, folder: Path, take history: List<Trial>) -> (Ending, List<Trial>) {
   var tuner = Tuner { plan, folder, history, runs: Runs.new() }
   ending = tuner.search() catch e {
-    tuner.runs.abandon()
-    fail e
+    // A signal also makes the file calls fail, which isn't worth reporting.
+    if not tasks.is_canceled() {
+      tuner.runs.abandon()
+      fail e
+    }
+
+    Ending.interrupted
   }
 
   tuner.runs.abandon()
@@ -75,6 +80,7 @@ fn Tuner.watch_until_one_ends(edit self) -> Bool {
     if tasks.is_canceled() { return false }
     while @runs.next_ended(@plan) is some(trial) { @record(trial) }
     if @rule is some(rule) { @runs.cut_hopeless_short(@plan, rule) }
+    @runs.enforce_memory_limit(@plan.memory_limit)
   }
 
   true

@@ -1,8 +1,17 @@
 #!/bin/sh
-# Runs the example plan's simulator, as the built program.
+# Tunes the example plate with the built program, and checks the map against the toy simulator.
 set -eu
 
-"$PROGRAM" example > plan.json
-grep -q '"toy"' plan.json
-"$PROGRAM" toy --flakiness 0 --step-time 1ms upper=3 center=3 lower=3 flanks=3 edge=3 > out
-grep -q '^final mode1=90.00 ' out
+# One job and no flakiness make the search the same every time.
+"$PROGRAM" example |
+  sed 's/"toy"\]/"toy", "--step-time", "2ms", "--flakiness", "0"]/; s/"jobs": 4/"jobs": 1/' > plan.json
+"$PROGRAM" tune plan.json search > map
+grep -q 'Every tone is within' map
+cmp map search/map.txt
+"$PROGRAM" show plan.json search | cmp - map
+
+# The plate on the map really does ring within 3 cents of 100, 170 and 380 Hz.
+"$PROGRAM" toy --step-time 0s --flakiness 0 $(awk '$3 == "mm" { print $1 "=" $2 }' map) | awk -F '[ =]' '
+  function is_near(hz, target) { return (1200 * log(hz / target) / log(2)) ^ 2 <= 3.01 ^ 2 }
+  $1 == "final" { is_good = is_near($3, 100) && is_near($5, 170) && is_near($7, 380) }
+  END { exit !is_good }'

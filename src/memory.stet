@@ -1,0 +1,82 @@
+// Measures the memory that a trial's processes use between them, from /proc.
+//
+// An rlimit would be simpler, but it's for each process alone, and it makes the simulator's
+// allocations fail, which looks just like a crash. By measuring, the tuner does the killing itself
+// and knows why.
+import io
+
+// Who was whose parent, at about one moment.
+pub type ProcessTable { parents: Map<Int, Int>, children: Map<Int, List<Int>> }
+
+// Returns none if the process has ended meanwhile, or is hidden from this user.
+fn read_entry(pid: Int, name: Str) -> List<u8>? {
+  io.read("/proc/{pid}/{name}") catch e {
+    if e.reason is :missing | :denied or not io.exists("/proc/{pid}") { return none }
+    fail e
+  }
+}
+
+// The line is "PID (NAME) STATE PARENT …", and the name may hold spaces and parentheses.
+fn parent_in(stat: [u8]) -> Int? {
+  (_, fields) = stat.cut_last(')')
+  (try (try fields).words().get(1)).to_int()
+}
+
+// Finds a line such as "VmRSS:  1736 kB", and returns its bytes.
+fn size_in(report: [u8], label: Str) -> Int? {
+  line = try report.split('\n').first_where(each => each.starts_with(label))
+  (try (try line.words().get(1)).to_int()) * 1024
+}
+
+pub fn ProcessTable.read() -> ProcessTable {
+  var table = ProcessTable { parents: Map(), children: Map() }
+  for name in io.list_names("/proc") {
+    pid = name.to_int() else continue
+    parent = parent_in(read_entry(pid, "stat") else continue) else continue
+    table.parents[pid] = parent
+    table.children.get_or_insert(parent, []).push(pid)
+  }
+
+  table
+}
+
+// A simulator's parent is the watcher that exec starts for its tree, and which adopts its orphans.
+// So the trial is all that's below the watcher, including whatever has detached itself.
+fn ProcessTable.trial_of(self, simulator: Int, tuner: Int) -> Set<Int> {
+  var found = Set<Int>()
+  watcher = @parents.get(simulator) else return found
+
+  // Otherwise the simulator has ended, and its number has gone to a stranger.
+  if @parents.get(watcher) != tuner { return found }
+  var waiting: List<Int> = [watcher]
+  while waiting.pop() is some(parent) {
+    for child in @children.get(parent) else [] {
+      if not found.has(child) { waiting.push(child) }
+      found.add(child)
+    }
+  }
+
+  found
+}
+
+pub fn ProcessTable.is_over_limit(self, simulator: Int, tuner: Int, limit: Int) -> Bool {
+  var resident = Map<Int, Int>()
+  for pid in @trial_of(simulator, tuner) {
+    // A zombie has no such line.
+    resident[pid] = size_in(read_entry(pid, "status") else continue, "VmRSS:") else continue
+  }
+
+  if resident.values().sum() <= limit { return false }
+
+  // That counted a page once for each process that shares it, as forked workers do. The fair shares
+  // are slow to work out, so they're only read before a kill.
+  var total = 0
+  for pid, bytes in resident { total += fair_share(pid) else bytes }
+  total > limit
+}
+
+// Returns none if the kernel won't say, as for a process that has made itself undumpable.
+fn fair_share(pid: Int) -> Int? {
+  report = io.read("/proc/{pid}/smaps_rollup") catch _ { return none }
+  size_in(report, "Pss:")
+}

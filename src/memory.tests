@@ -1,0 +1,50 @@
+import system { Disks, FakeDisk }
+
+const tuner = 10
+const simulator = 12
+
+// Each row has a process, its parent, and its resident and fair sizes in kB.
+fn machine() -> FakeDisk {
+  var disk = FakeDisk.new()
+  for (pid, parent, resident, fair) in [
+    (1, 0, 9000, 9000),
+    (tuner, 1, 9000, 9000),
+    (11, tuner, 9000, 9000),  // the watcher
+    (simulator, 11, 100, 60),
+    (13, simulator, 100, 60),  // a forked worker
+    (14, 11, 30, 30),          // an orphan
+    (21, tuner, 9000, 9000),   // another trial's watcher
+    (22, 21, 9000, 9000),
+  ] {
+    disk.files["/proc/{pid}/stat"] = concat(["{pid} (a) S 7 (b) S {parent} 5 5 0\n"])
+    disk.files["/proc/{pid}/status"] = concat(["Name:\tsim\nVmRSS:\t  {resident} kB\n"])
+    disk.files["/proc/{pid}/smaps_rollup"] = concat(["Rss: {resident} kB\nPss:  {fair} kB\n"])
+  }
+
+  disk.files["/proc/uptime"] = []
+  disk
+}
+
+with Fs, Disk, Disks, FileInfo, FileControl = machine()
+
+fn is_over(pid: Int, kilobytes: Int) -> Bool {
+  ProcessTable.read().is_over_limit(pid, tuner, kilobytes * 1024)
+}
+
+test "a trial is charged for its workers and orphans, and for shared pages once" {
+  expect is_over(simulator, 149) and not is_over(simulator, 150)
+}
+
+test "a process whose fair share is hidden is charged for all that it holds" {
+  io.remove("/proc/13/smaps_rollup")
+  expect is_over(simulator, 189) and not is_over(simulator, 190)
+}
+
+test "a process that ends while it's being measured isn't charged" {
+  io.remove("/proc/14/status")
+  expect is_over(simulator, 119) and not is_over(simulator, 120)
+}
+
+test "a simulator that has ended is over no limit, even if its number is in use again" {
+  expect not is_over(99, 0) and not is_over(13, 0)
+}

@@ -1,0 +1,140 @@
+#!/usr/bin/env python3
+"""Runs the built program, $PROGRAM, against misbehaving simulators, with real processes."""
+import json
+import os
+import signal
+import subprocess
+import sys
+import time
+from pathlib import Path
+
+PROGRAM = os.environ["PROGRAM"]
+TOP = Path.cwd()
+
+# Each simulator begins with this. None of them flushes its output.
+PRELUDE = """
+import os, signal, sys, time
+run = len(open("runs").read())
+with open("runs", "a") as file: file.write("x")
+
+def note_pid():
+    with open("pids", "a") as file: file.write(f"{os.getpid()}\\n")
+
+def daemon(megabytes=0):
+    "Leaves an orphan in a session of its own, which ignores SIGTERM."
+    if os.fork() == 0:
+        os.setsid()
+        if os.fork() == 0:
+            signal.signal(signal.SIGTERM, signal.SIG_IGN)
+            note_pid()
+            hoard = b"x" * (megabytes << 20)
+            time.sleep(100)
+        os._exit(0)
+    os.wait()
+
+note_pid()
+"""
+
+
+def start(name, simulator, **settings):
+    os.makedirs(TOP / name, exist_ok=True)
+    os.chdir(TOP / name)
+    Path("runs").touch()
+    Path("pids").touch()
+    Path("sim.py").write_text(PRELUDE + simulator)
+    plan = {
+        "simulator": [sys.executable, "-E", "sim.py"],
+        "tones": [{"name": "tap", "hz": 100}],
+        "zones": [{"name": "top", "min_mm": 2, "max_mm": 4}],
+        "jobs": 1,
+        "max_trials": 1,
+        "time_limit_seconds": 40,
+    }
+    Path("plan.json").write_text(json.dumps(plan | settings))
+    command = [PROGRAM, "tune", "plan.json", "out"]
+    return subprocess.Popen(command, stdout=subprocess.PIPE, stderr=subprocess.STDOUT, text=True)
+
+
+def pids():
+    return Path("pids").read_text().split()
+
+
+def survivors():
+    return [pid for pid in pids() if Path("/proc", pid).exists()]
+
+
+def wait_for(condition):
+    deadline = time.monotonic() + 30
+    while not condition():
+        assert time.monotonic() < deadline, "it never happened"
+        time.sleep(0.02)
+
+
+def expect_end(tuner, exit_code, *texts):
+    output, _ = tuner.communicate(timeout=50)
+    assert tuner.returncode == exit_code and all(text in output for text in texts), output
+    assert not survivors(), survivors()
+
+
+# Through a pipe, these estimates would sit in Python's buffer until the time limit.
+expect_end(start("hopeless", """
+if run >= 5:
+    daemon()
+for _ in range(3):
+    print("estimate tap=" + ("102" if run < 5 else "150"))
+if run >= 5:
+    time.sleep(100)
+print("final tap=102")
+""", max_trials=7), 1, "5 finished, 2 cut short, 0 killed at a limit, 0 failed")
+
+expect_end(start("leftovers", """
+daemon()
+print("final tap=100")
+"""), 0, "1 finished")
+
+expect_end(start("stuck", """
+daemon()
+os.kill(os.getpid(), signal.SIGSTOP)
+""", time_limit_seconds=1, jobs=3, max_trials=3), 1, "3 killed at a limit, 0 failed")
+
+# No process is over the limit by itself.
+expect_end(start("hoarder", """
+for _ in range(3):
+    daemon(60)
+time.sleep(100)
+""", memory_limit="150M"), 1, "killed at the memory limit", "0 failed")
+
+# Five processes hold the same 80 MB.
+expect_end(start("sharer", """
+mesh = b"x" * (80 << 20)
+for _ in range(4):
+    daemon()
+time.sleep(1)
+print("final tap=100")
+""", memory_limit="150M"), 0, "1 finished")
+
+expect_end(start("crasher", """
+print("final tap=100")
+os.kill(os.getpid(), signal.SIGSEGV)
+""", max_trials=9, crash_radius_mm=2), 1, "failed (SIGSEGV)", "2 failed", "No plate to recommend")
+
+FLOOD = """
+daemon()
+os.execvp("yes", ["yes", "estimate tap=150"])
+"""
+expect_end(start("flood", FLOOD, time_limit_seconds=1), 1, "killed at the time limit")
+
+for kind in signal.SIGINT, signal.SIGTERM, signal.SIGKILL:
+    simulator = f"if run == 1: exec({FLOOD!r})\nprint('final tap=102')"
+    tuner = start(kind.name, simulator, max_trials=2)
+    wait_for(lambda: len(pids()) == 3)
+    time.sleep(0.2)
+    tuner.send_signal(kind)
+    if kind == signal.SIGKILL:
+        wait_for(lambda: not survivors())
+        expect_end(tuner, -kind)
+    else:
+        expect_end(tuner, -kind, "interrupted", "Thickness map, from trial 1")
+
+    resumed = start(kind.name, simulator, max_trials=2)
+    expect_end(resumed, 1, "resuming after 1 trial", "2 finished, 0 cut short, 0 killed at a limit, 0 failed")
