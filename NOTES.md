@@ -6,6 +6,8 @@
   real simulator will probably need a short wrapper script.
 - **Which plate is the best?** SPEC.md doesn't say. Here it's the one whose worst tone is nearest to
   its target, in cents, so no tone is given up to improve the others.
+- **What makes a crash repeatable?** Here it's two failures of the same plate, even if they differ. A
+  kill from outside, as by the kernel when memory runs out, is a failure too.
 
 ## Rules that must always hold
 1. The plate I'm told to carve was simulated to the end, is within my thicknesses, and is the best
@@ -18,3 +20,24 @@
 5. Nothing that a trial started is left running once the trial, or the tuner, has ended.
 6. However the tuner is stopped, the results that it reported are still there, and the search goes
    on from them.
+
+## Other rules that a user would notice
+- Exiting with 0 without a `final` line is a failure. A simulator that can't be started at all ends
+  the search with an error, and counts against no plate.
+- A line that lacks a positive, finite frequency for any one of the plan's tones is ignored, and so is
+  one of over 1 MiB. Standard error is read only to explain a failure.
+- A trial that's killed gets SIGKILL, with no warning, and simulators write no core dumps.
+- Memory is resident memory, with shared pages counted once. It's measured ten times a second, so a
+  trial can overshoot its limit between two measurements.
+- Trials that are running when the tuner is stopped, or when the targets are met, are killed and
+  forgotten. They don't count toward `max_trials`.
+- A failed plate isn't retried if another crash has forbidden it meanwhile. A finished plate can be
+  recommended even if a crash has since forbidden its surroundings.
+- Between runs, anything in the plan may change except the simulator's command and the names and
+  order of the zones and tones. A plate that was killed may be tried again once its reason no longer
+  holds, as when a limit is raised or a target is moved.
+- The tuner can't tell that the simulator itself has been changed or mended. Use a new folder then.
+- A damaged trials.json is refused and left alone. Only one tuner can use a folder at a time.
+- map.txt is written when `tune` ends or is interrupted, so after a SIGKILL or an error it may be from
+  an earlier run. `show` is always current.
+- Thicknesses are from 0.01 to 1,000 mm, with at most two decimals.

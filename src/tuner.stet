@@ -88,7 +88,7 @@ fn Tuner.watch_until_one_ends(edit self) -> Bool {
 
 fn Tuner.record(edit self, take trial: Trial) {
   // A trial is reported only once it's safely on disk.
-  claim before io.print_error(_) { results.save returned _ }
+  claim before io.print_error(_) { io.save returned _ }
 
   @history.push(trial)
   as_cleanup(() => results.save(@folder, @plan, @history))
