@@ -23,9 +23,9 @@ fn parent_in(stat: [u8]) -> Int? {
 }
 
 // Finds a line such as "VmRSS:  1736 kB", and returns its bytes.
-fn size_in(report: [u8], label: Str) -> Int? {
+fn size_in(report: [u8], label: Str) -> i128? {
   line = try report.split('\n').first_where(each => each.starts_with(label))
-  (try (try line.words().get(1)).to_int()) * 1024
+  i128(try (try line.words().get(1)).to_int()) * 1024
 }
 
 pub fn ProcessTable.read() -> ProcessTable {
@@ -60,7 +60,7 @@ fn ProcessTable.trial_of(self, simulator: Int, tuner: Int) -> Set<Int> {
 }
 
 pub fn ProcessTable.is_over_limit(self, simulator: Int, tuner: Int, limit: Int) -> Bool {
-  var resident = Map<Int, Int>()
+  var resident = Map<Int, i128>()
   for pid in @trial_of(simulator, tuner) {
     // A zombie has no such line.
     resident[pid] = size_in(read_entry(pid, "status") else continue, "VmRSS:") else continue
@@ -70,13 +70,13 @@ pub fn ProcessTable.is_over_limit(self, simulator: Int, tuner: Int, limit: Int) 
 
   // That counted a page once for each process that shares it, as forked workers do. The fair shares
   // are slow to work out, so they're only read before a kill.
-  var total = 0
+  var total: i128 = 0
   for pid, bytes in resident { total += fair_share(pid) else bytes }
   total > limit
 }
 
 // Returns none if the kernel won't say, as for a process that has made itself undumpable.
-fn fair_share(pid: Int) -> Int? {
+fn fair_share(pid: Int) -> i128? {
   report = io.read("/proc/{pid}/smaps_rollup") catch _ { return none }
   size_in(report, "Pss:")
 }

@@ -48,3 +48,9 @@ test "a process that ends while it's being measured isn't charged" {
 test "a simulator that has ended is over no limit, even if its number is in use again" {
   expect not is_over(99, 0) and not is_over(13, 0)
 }
+
+test "an absurd size is over the limit, and doesn't overflow" {
+  io.save("/proc/14/status", "VmRSS: 9233720368547758 kB")
+  io.save("/proc/14/smaps_rollup", "Pss: 9223372036854775807 kB")
+  expect is_over(simulator, 1 << 40)
+}
