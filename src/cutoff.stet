@@ -100,5 +100,6 @@ pub proof fn no_winner_is_cut_short(
     trials.best(plan, history) is some(best) and plan.miss(settled) > best.miss
   }
 
+  // Settling can bring the tones no nearer to the targets than it moves them.
   pitch.triangle(forecast.tones, settled, plan.targets)
 }
