@@ -158,6 +158,8 @@ pub fn Plan.allows(self, plate: [Thickness]) -> Bool {
 // How far the worst of these tones is from its target.
 pub fn Plan.miss(self, tones: [Pitch]) -> Interval {
   require tones.size == @targets.size
+  claim every i in 0..tones.size { (tones[i] - @targets[i]).abs() <= result }
+  claim result == 0 or any i in 0..tones.size { (tones[i] - @targets[i]).abs() == result }
 
   pitch.distance(tones, @targets)
 }
