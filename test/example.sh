@@ -2,9 +2,11 @@
 # Tunes the example plate with the built program, and checks the map against the toy simulator.
 set -eu
 
-# One job and no flakiness make the search the same every time.
-"$PROGRAM" example |
-  sed 's/"toy"\]/"toy", "--step-time", "2ms", "--flakiness", "0"]/; s/"jobs": 4/"jobs": 1/' > plan.json
+# The search's path depends on when each kill lands. It usually takes about 50 trials, and is given
+# enough for the unluckiest.
+"$PROGRAM" example | sed '
+  s/"toy"\]/"toy", "--step-time", "2ms"]/
+  s/"max_trials": 200/"max_trials": 2000/' > plan.json
 "$PROGRAM" tune plan.json search > map
 grep -q 'Every tone is within' map
 cmp map search/map.txt
