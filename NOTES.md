@@ -31,6 +31,8 @@
   trial can overshoot its limit between two measurements.
 - Trials that are running when the tuner is stopped, or when the targets are met, are killed and
   forgotten. They don't count toward `max_trials`.
+- A failure is held for 50 ms before it counts. If the tuner is stopped in that time, as at a shutdown
+  that reaches the simulators first, that trial is forgotten too.
 - A failed plate isn't retried if another crash has forbidden it meanwhile. A finished plate can be
   recommended even if a crash has since forbidden its surroundings.
 - Between runs, anything in the plan may change except the simulator's command and the names and

@@ -127,6 +127,22 @@ test "an interrupted search keeps what had ended, and goes on from there" with s
   })
 }
 
+test "a signal that also kills the simulators counts against no plate" with scenarios {
+  with_tool(() => {
+    write_plan("2.2")
+    Exec.register("sim", Script { steps: [:sleep(1s)], code: 143 })
+    tuner = start_command(tune_command)
+
+    // The tuner hears of it just before they die, as they die, or just after.
+    scenarios.wait(each(999ms, 1s, 1001ms, 1040ms))
+    (signal, exit_code) = each((unix.SignalKind.int, 130), (:term, 143), (:hup, 129))
+    tuner.signal(signal)
+    expect tuner.wait_for_exit(1s) == exit_code
+    expect tuner.stderr() == "interrupted, so run the same command to go on\n"
+    expect Exec.calls.size == 3 and saved_trials() == 0
+  })
+}
+
 test "whatever fails, no reported trial is lost, and the search can be completed" with scenarios {
   with_tool(() => {
     write_plan("2.2", `"jobs": 2, "crash_radius_mm": 0`)

@@ -16,6 +16,9 @@ pub table Ending | message: Str {
   interrupted    | "interrupted, so run the same command to go on"
 }
 
+// A signal that's sent to the tuner and its simulators can be noticed this long after they've died.
+const signal_lag = 50ms
+
 // `rule` and `is_on_target` follow from the history, and are worked out whenever that changes.
 type Tuner {
   plan: read Plan,
@@ -31,7 +34,7 @@ pub fn run(plan: Plan, folder: Path, take history: List<Trial>) -> (Ending, List
   var tuner = Tuner { plan, folder, history, runs: Runs.new() }
   ending = tuner.search() catch e {
     // A signal also makes the file calls fail, which isn't worth reporting.
-    if not tasks.is_canceled() {
+    if not is_interrupted() {
       tuner.runs.abandon()
       fail e
     }
@@ -69,16 +72,28 @@ fn Tuner.start_trials(edit self) {
   }
 }
 
-// Returns false if the task was canceled first.
+fn is_interrupted() -> Bool { tasks.is_canceled() }
+
+// Returns false if it was interrupted first.
 fn Tuner.watch_until_one_ends(edit self) -> Bool {
+  // Nothing is recorded without a look for a signal since the simulators were last heard from.
+  claim before Tuner.record(_, _) {
+    after Runs.wait(_) returned _ { last is_interrupted() returned false }
+  }
+
   count = @history.size
   while @history.size == count {
     @runs.wait()
+    heard_at = Clock.monotonic()
+    while @runs.next_ended(@plan) is some(trial) {
+      // A signal may have reached the simulators too, as at a shutdown, and then their deaths don't
+      // count.
+      if trial.outcome is :failed(_) { _ = tasks.sleep(heard_at + signal_lag - Clock.monotonic()) }
+      if is_interrupted() { return false }
+      @record(trial)
+    }
 
-    // The signal may have reached the simulators too, as at a shutdown, so their deaths don't
-    // count.
-    if tasks.is_canceled() { return false }
-    while @runs.next_ended(@plan) is some(trial) { @record(trial) }
+    if is_interrupted() { return false }
     if @rule is some(rule) { @runs.cut_hopeless_short(@plan, rule) }
     @runs.enforce_memory_limit(@plan.memory_limit)
   }

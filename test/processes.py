@@ -63,6 +63,10 @@ def survivors():
     return [pid for pid in pids() if Path("/proc", pid).exists()]
 
 
+def state_of(pid):
+    return Path(f"/proc/{pid}/stat").read_text().rpartition(")")[2].split()[0]
+
+
 def wait_for(condition):
     deadline = time.monotonic() + 30
     while not condition():
@@ -138,3 +142,16 @@ for kind in signal.SIGINT, signal.SIGTERM, signal.SIGKILL:
 
     resumed = start(kind.name, simulator, max_trials=2)
     expect_end(resumed, 1, "resuming after 1 trial", "2 finished, 0 cut short, 0 killed at a limit, 0 failed")
+
+# A signal reaches the tuner and its simulators while the tuner is held up, as on a busy machine. It
+# then wakes to both at once, and either may be seen first.
+for attempt in range(5):
+    tuner = start(f"shutdown{attempt}", "time.sleep(100)", jobs=3, max_trials=3)
+    wait_for(lambda: len(pids()) == 3)
+    tuner.send_signal(signal.SIGSTOP)
+    wait_for(lambda: state_of(tuner.pid) == "T")
+    for pid in [tuner.pid, *pids()]:
+        os.kill(int(pid), signal.SIGTERM)
+    wait_for(lambda: not survivors())
+    tuner.send_signal(signal.SIGCONT)
+    expect_end(tuner, -signal.SIGTERM, "interrupted", "0 killed at a limit, 0 failed")
