@@ -106,6 +106,51 @@ test "hopeless trials are cut short, apart from one in ten" with scenarios {
   })
 }
 
+// It sits at 150 Hz for a second, and then jumps to its final frequency.
+fn slow_starter(hertz: Int) -> Script {
+  sitting = steady(150, estimates: 10).steps[..20]
+  Script { steps: sitting + steady(hertz, estimates: 1).steps }
+}
+
+test "a slow starter that finishes during a search protects the ones after it" with scenarios {
+  with_tool(() => {
+    write_plan("4", `"jobs": 1, "max_trials": 12`)
+    for _ in 0..5 { Exec.register_once("sim", steady(102)) }
+
+    // Five are cut short. The eleventh runs in full, and shows that the twelfth may yet win.
+    for _ in 0..6 { Exec.register_once("sim", slow_starter(103)) }
+    Exec.register("sim", slow_starter(100))
+    result = run_command(tune_command)
+    expect result.exit_code == 0 and result.stdout.starts_with("Thickness map, from trial 12.")
+    expect result.stdout.contains("7 finished, 5 cut short")
+  })
+}
+
+test "a slow starter protects a trial that's already running" with scenarios {
+  with_tool(() => {
+    write_plan("4", `"jobs": 2, "max_trials": 7`)
+    for _ in 0..5 { Exec.register_once("sim", steady(102)) }
+
+    // The sixth jumps before it could be judged, while the seventh is still meshing.
+    Exec.register_once("sim", Script { steps: [:stdout("estimate tap=150\nfinal tap=103\n")] })
+    Exec.register("sim", slow_starter(100))
+    result = run_command(tune_command)
+    expect result.exit_code == 0 and result.stdout.contains("7 finished, 0 cut short")
+  })
+}
+
+test "a resumed search cuts trials short by what the earlier ones showed" with scenarios {
+  with_tool(() => {
+    write_plan("4", `"jobs": 1, "max_trials": 5`)
+    Exec.register("sim", steady(102))
+    expect run_command(tune_command).stdout.contains("5 finished, 0 cut short")
+
+    write_plan("4", `"jobs": 1, "max_trials": 6`)
+    Exec.register_once("sim", steady(150, estimates: 50))
+    expect run_command(tune_command).stdout.contains("5 finished, 1 cut short")
+  })
+}
+
 test "an interrupted search keeps what had ended, and goes on from there" with scenarios {
   with_tool(() => {
     write_plan("2.2")
@@ -140,6 +185,22 @@ test "a signal that also kills the simulators counts against no plate" with scen
     expect tuner.wait_for_exit(1s) == exit_code
     expect tuner.stderr() == "interrupted, so run the same command to go on\n"
     expect Exec.calls.size == 3 and saved_trials() == 0
+  })
+}
+
+test "a trial that couldn't be saved isn't on the map of an interrupted search" with scenarios {
+  with_tool(() => {
+    write_plan("2")
+    Exec.register("sim", steady(100))
+    tuner = start_command(tune_command)
+    scenarios.wait(200ms)
+    scenarios.set_disk_fault(:slow(6s))
+    scenarios.wait(1s)
+    tuner.signal(:int)
+    scenarios.wait(4s)
+    scenarios.set_disk_fault(:ok)
+    expect tuner.wait_for_exit(10s) == 130
+    expect tuner.stdout() == run_command("show plan.json out").stdout
   })
 }
 

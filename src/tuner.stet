@@ -19,19 +19,23 @@ pub table Ending | message: Str {
 // A signal that's sent to the tuner and its simulators can be noticed this long after they've died.
 const signal_lag = 50ms
 
-// `rule` and `is_on_target` follow from the history, and are worked out whenever that changes.
 type Tuner {
   plan: read Plan,
   folder: Path,
   history: List<Trial>,
   runs: Runs,
-  rule: Cutoff? = none,
-  is_on_target: Bool = false,
+  rule: Cutoff?,
+  is_on_target: Bool,
 }
+  // Neither is ever out of date, so a slow starter protects other trials as soon as it's recorded.
+  claim @rule == cutoff.learn(@plan, @history)
+  claim @is_on_target == trials.meets_targets(@plan, @history)
 
 // Goes on from `history`, and returns it with the new trials. No simulator outlives this call.
 pub fn run(plan: Plan, folder: Path, take history: List<Trial>) -> (Ending, List<Trial>) {
-  var tuner = Tuner { plan, folder, history, runs: Runs.new() }
+  rule = cutoff.learn(plan, history)
+  is_on_target = trials.meets_targets(plan, history)
+  var tuner = Tuner { plan, folder, history, runs: Runs.new(), rule, is_on_target }
   ending = tuner.search() catch e {
     // A signal also makes the file calls fail, which isn't worth reporting.
     if not is_interrupted() {
@@ -47,7 +51,6 @@ pub fn run(plan: Plan, folder: Path, take history: List<Trial>) -> (Ending, List
 }
 
 fn Tuner.search(edit self) -> Ending {
-  @review()
   while not @is_on_target {
     @start_trials()
     if @runs.count() == 0 {
@@ -58,11 +61,6 @@ fn Tuner.search(edit self) -> Ending {
   }
 
   :on_target
-}
-
-fn Tuner.review(edit self) {
-  @rule = cutoff.learn(@plan, @history)
-  @is_on_target = trials.meets_targets(@plan, @history)
 }
 
 fn Tuner.start_trials(edit self) {
@@ -81,6 +79,13 @@ fn Tuner.watch_until_one_ends(edit self) -> Bool {
     after Runs.wait(_) returned _ { last is_interrupted() returned false }
   }
 
+  // No trial is judged while one that has ended is waiting to be recorded.
+  claim before Tuner.cut_hopeless_short(_) {
+    after Runs.wait(_) returned _ { last Runs.next_ended(_, _) returned none }
+  }
+
+  claim never uses Runs.cut_hopeless_short except [Tuner.cut_hopeless_short]
+
   count = @history.size
   while @history.size == count {
     @runs.wait()
@@ -94,19 +99,32 @@ fn Tuner.watch_until_one_ends(edit self) -> Bool {
     }
 
     if is_interrupted() { return false }
-    if @rule is some(rule) { @runs.cut_hopeless_short(@plan, rule) }
+    @cut_hopeless_short()
     @runs.enforce_memory_limit(@plan.memory_limit)
   }
 
   true
 }
 
-fn Tuner.record(edit self, take trial: Trial) {
-  // A trial is reported only once it's safely on disk.
-  claim before io.print_error(_) { io.save returned _ }
+fn Tuner.cut_hopeless_short(edit self) {
+  claim before Runs.cut_hopeless_short(_, _, rule) { rule == cutoff.learn(old @plan, old @history) }
 
-  @history.push(trial)
-  as_cleanup(() => results.save(@folder, @plan, @history))
-  io.print_error(report.latest_trial(@plan, @history))
-  @review()
+  if @rule is some(rule) { @runs.cut_hopeless_short(@plan, rule) }
+}
+
+fn Tuner.record(edit self, take trial: Trial) {
+  // A trial is reported only once it's safely on disk, with all those before it.
+  claim before io.print_error(_) { io.save returned _ }
+  claim before results.save(_, _, saved) { saved == old @history + [trial] }
+
+  // The map is drawn from the history even after a failure, so that holds only what's been saved.
+  claim @history == if results.save returned _ { old @history + [trial] } else { old @history }
+  claim succeeds == (results.save returned _)
+
+  history = @history + [trial]
+  as_cleanup(() => results.save(@folder, @plan, history))
+  io.print_error(report.latest_trial(@plan, history))
+  @rule = cutoff.learn(@plan, history)
+  @is_on_target = trials.meets_targets(@plan, history)
+  @history = history
 }
