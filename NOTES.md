@@ -8,13 +8,17 @@
   its target, in cents, so no tone is given up to improve the others.
 - **What makes a crash repeatable?** Here it's two failures of the same plate, even if they differ. A
   kill from outside, as by the kernel when memory runs out, is a failure too.
+- **May the map have a plate that's between her steps?** If she changes `step_mm` or `min_mm` between
+  runs, no new trial is off the new steps. But an earlier plate that's still within her thicknesses
+  can be recommended, since it was simulated and rule 1 asks for the best one.
 
 ## Rules that must always hold
 1. The plate I'm told to carve was simulated to the end, is within my thicknesses, and is the best
    such plate so far.
 2. Thicknesses are forbidden only near a crash that repeated. A trial that the tuner killed, or one
    that succeeded on retry, is never a crash.
-3. The simulator is never started on a plate that's forbidden or outside my thicknesses.
+3. The simulator is never started on a plate that's forbidden or outside my thicknesses, or on one
+   that's between my steps.
 4. A trial isn't cut short if it could still become the best by wandering as far as finished trials
    did.
 5. Nothing that a trial started is left running once the trial, or the tuner, has ended.
@@ -33,8 +37,9 @@
   forgotten. They don't count toward `max_trials`.
 - A failure is held for 50 ms before it counts. If the tuner is stopped in that time, as at a shutdown
   that reaches the simulators first, that trial is forgotten too.
-- A failed plate isn't retried if another crash has forbidden it meanwhile. A finished plate can be
-  recommended even if a crash has since forbidden its surroundings.
+- A failed plate isn't retried if another crash has forbidden it meanwhile, or if the plan's ranges or
+  steps no longer include it. A finished plate can be recommended even if a crash has since forbidden
+  its surroundings.
 - Between runs, anything in the plan may change except the simulator's command and the names and
   order of the zones and tones. A plate that was killed may be tried again once its reason no longer
   holds, as when a limit is raised or a target is moved.

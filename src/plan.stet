@@ -155,6 +155,20 @@ pub fn Plan.allows(self, plate: [Thickness]) -> Bool {
   true
 }
 
+// Whether each thickness is a whole number of steps from the thinnest that its zone allows.
+pub fn Plan.is_on_steps(self, plate: [Thickness]) -> Bool {
+  claim result
+    == (plate.size == @zones.size
+      and every i in 0..plate.size { (plate[i] - @zones[i].thinnest) % @step == 0 })
+
+  if plate.size != @zones.size { return false }
+  for i, zone in @zones {
+    if (plate[i] - zone.thinnest) % @step != 0 { return false }
+  }
+
+  true
+}
+
 // How far the worst of these tones is from its target.
 pub fn Plan.miss(self, tones: [Pitch]) -> Interval {
   require tones.size == @targets.size

@@ -1,6 +1,7 @@
 import ./cutoff
 import ./estimates { Estimates }
 import ./pitch { Pitch }
+import ./plan { Zone }
 import ./samples { failed, finished, small_plan, stopped }
 import ./toy
 import ./trials { Finish }
@@ -13,6 +14,13 @@ test "a failure is retried next, in full, and by one trial only" {
   expect choose(plan, [failed(a)], [a])?.plate != a
   expect choose(plan, [failed(a), failed(a)], [])?.plate != a
   expect choose(plan, [failed(a), stopped(a, :too_slow(1h))], [])?.plate != a
+}
+
+test "a failure isn't retried once a change to the plan has put it off the steps" {
+  plan = small_plan()
+  shifted = plan.zones.map(zone => Zone { ..zone, thinnest: zone.thinnest + 1 })
+  changed = each(Plan { ..plan, step: 20 }, Plan { ..plan, zones: shifted })
+  expect choose(changed, [failed(a)], []) is some(choice) and choice.plate != a
 }
 
 test "every plate is tried once, and then there are no more" (seed: Int) {

@@ -33,6 +33,7 @@ pub fn Space.new(plan: Plan, history: [Trial], running: [Plate]) -> Space {
 
 pub fn Space.is_open(self, plan: Plan, plate: Plate) -> Bool {
   plan.allows(plate)
+    and plan.is_on_steps(plate)
     and not @taken.has(plate)
     and not @crashes.any(crash => trials.is_near(plate, crash, plan.crash_radius))
 }
