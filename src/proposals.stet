@@ -24,8 +24,10 @@ const weight_of_a_forecast = 0.1
 // limit.
 data Landmark { plate: read Plate, tones: read List<Pitch>?, weight: F64 }
 
-// Returns an open plate, or none if it didn't come across one.
+// Returns none if it didn't come across an open plate.
 pub fn propose(plan: Plan, history: [Trial], room: Space, edit rng: Rng) -> Plate? {
+  claim if result is some(plate) { room.is_open(plan, plate) }
+
   known = landmarks(history, room)
   has_enough = known.count(each => each.tones is not none) > plan.zones.size
   if has_enough
@@ -82,6 +84,8 @@ fn snap(zone: Zone, step: Thickness, thickness: F64) -> Thickness {
 }
 
 fn explore(plan: Plan, known: [Landmark], room: Space, edit rng: Rng) -> Plate? {
+  claim if result is some(plate) { room.is_open(plan, plate) }
+
   var risky: Plate? = none
   for _ in 0..random_draws {
     var plate = List<Thickness>()
@@ -141,6 +145,8 @@ fn Surface.cost(self, plan: Plan, plate: [Thickness]) -> F64 {
 // Wanders down the model by simulated annealing, and returns the best plate on the way that's open
 // and looks safe. Good plates lie along narrow valleys, where going only downhill soon gets stuck.
 fn improve(plan: Plan, best: Trial, known: [Landmark], room: Space, edit rng: Rng) -> Plate? {
+  claim if result is some(plate) { room.is_open(plan, plate) }
+
   reach = least_reach * (most_reach / least_reach).pow(rng.float())
   surface = Surface.fit(plan, best, known, reach)
   moves = annealing_moves_per_zone * plan.zones.size

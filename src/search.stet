@@ -22,6 +22,8 @@ pub fn choose(plan: Plan, history: [Trial], running: [Plate]) -> Choice? {
     }
   }
 
+  claim if result is some(choice) { not running.has(choice.plate) }
+
   // A retry is never cut short, since it has to show whether the failure repeats.
   claim if result is some(choice) and choice.may_be_cut_short {
     every trial in history { trial.plate != choice.plate }
@@ -30,13 +32,13 @@ pub fn choose(plan: Plan, history: [Trial], running: [Plate]) -> Choice? {
   room = Space.new(plan, history, running)
   number = history.size + running.size
   plate = try candidate(plan, history, room, number)
-  if not room.is_open(plan, plate) { panic("only open plates are proposed") }
-
   is_new = history.all(trial => trial.plate != plate)
   Choice { plate, may_be_cut_short: is_new and number % full_run_interval != 0 }
 }
 
 fn candidate(plan: Plan, history: [Trial], room: Space, number: Int) -> Plate? {
+  claim if result is some(plate) { room.is_open(plan, plate) }
+
   for trial in history {
     if trial.outcome is :failed(_) and room.is_open(plan, trial.plate) { return trial.plate }
   }

@@ -21,6 +21,7 @@ fn is_settled(trial: Trial, plan: Plan, rule: Cutoff?) -> Bool {
 
 pub fn Space.new(plan: Plan, history: [Trial], running: [Plate]) -> Space {
   claim result.crashes == trials.crashes(history)
+  claim every plate in running { result.taken.has(plate) }
 
   rule = cutoff.learn(plan, history)
   var taken = Set.of(running)
@@ -41,17 +42,48 @@ pub fn Space.is_open(self, plan: Plan, plate: Plate) -> Bool {
 // The plates within `radius` of `center` in every zone.
 data Region { center: read Plate, radius: Length }
 
+// Whether the region holds the plate's thicknesses in this zone and all the later ones.
+spec fn covers(region: Region, plate: [Thickness], from: Int) -> Bool {
+  region.center.size == plate.size and every i in 0..plate.size {
+    i < from or (region.center[i] - plate[i]).abs() <= region.radius
+  }
+}
+
+spec fn is_a_step(zone: Zone, step: Thickness, thickness: Int) -> Bool {
+  zone.thinnest <= thickness <= zone.thickest and (thickness - zone.thinnest) % step == 0
+}
+
 // Returns none only if no plate on the plan's steps is open.
 pub fn Space.find_open(self, plan: Plan) -> Plate? {
+  claim if result is some(plate) { @is_open(plan, plate) }
+
   var closed = List<Region>(), plate = List<Thickness>()
   for center in @crashes { closed.push(Region { center, radius: plan.crash_radius }) }
   for center in @taken { closed.push(Region { center, radius: 0 }) }
-  if complete(edit plate, plan, closed) { plate } else { none }
+  prove every i in 0..@crashes.size {
+    closed[i].center == @crashes[i] and closed[i].radius == plan.crash_radius
+  }
+
+  if not complete(edit plate, plan, closed) { return none }
+  prove every i in 0..@crashes.size { not covers(closed[i], plate, 0) }
+  prove every i in 0..@crashes.size { not trials.is_near(plate, @crashes[i], plan.crash_radius) }
+  plate
 }
 
 // Adds the remaining zones to `plate`, so that it's outside all of the regions. Each of those holds
 // the thicknesses that it has so far.
 fn complete(edit plate: Plate, plan: Plan, closed: [Region]) -> Bool {
+  require plate.size <= plan.zones.size
+  claim if not result { plate == old plate }
+  claim if result {
+    plate.size == plan.zones.size
+      and (every i in 0..(old plate).size { plate[i] == (old plate)[i] })
+      and (every i in (old plate).size..plate.size {
+        is_a_step(plan.zones[i], plan.step, plate[i])
+      })
+      and every region in closed { not covers(region, plate, (old plate).size) }
+  }
+
   at = plate.size
   if at == plan.zones.size { return closed.is_empty() }
   for thickness in thicknesses_to_try(plan.zones[at], plan.step, closed, at) {
@@ -67,6 +99,8 @@ fn complete(edit plate: Plate, plan: Plan, closed: [Region]) -> Bool {
 // An open plate can be thinned until it meets the end of its range or a closed region. So it's
 // enough to try the thinnest, and the first step above each region.
 fn thicknesses_to_try(zone: Zone, step: Thickness, closed: [Region], at: Size) -> Set<Thickness> {
+  claim every thickness in result { is_a_step(zone, step, thickness) }
+
   var found = Set.of([zone.thinnest])
   for region in closed {
     steps = (region.center[at] + region.radius - zone.thinnest).floor_div(step) + 1
