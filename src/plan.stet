@@ -178,9 +178,17 @@ pub fn Plan.miss(self, tones: [Pitch]) -> Interval {
   pitch.distance(tones, @targets)
 }
 
-pub fn millimeters_text(length: Length) -> Text { Millimeters.units(length).text() }
+pub fn millimeters_text(length: Length) -> Text {
+  claim result == "{length / 100}.{(length % 100).zero_pad(2)}"
+
+  Millimeters.units(length).text()
+}
 
 // The words that tell the simulator which plate to try, such as "edge=2.85".
 pub fn Plan.arguments(self, plate: [Thickness]) -> List<Text> {
+  require plate.size <= @zones.size
+  claim result.size == plate.size
+  claim every i in 0..plate.size { result[i] == "{@zones[i].name}={millimeters_text(plate[i])}" }
+
   List.filled_by(plate.size, i => "{@zones[i].name}={millimeters_text(plate[i])}")
 }

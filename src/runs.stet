@@ -33,6 +33,15 @@ pub fn Runs.plates(self) -> List<Plate> { @by_plate.keys() }
 pub fn Runs.count(self) -> Size { @by_plate.size }
 
 pub fn Runs.start(edit self, plan: Plan, choice: Choice) {
+  // It runs her simulator once, on the chosen plate, and in a tree that can be killed whole.
+  claim exec.start.calls.size == 1
+  claim before exec.start(command, _) {
+    command
+      == exec.any_program(plan.simulator[0], plan.simulator[1..] + plan.arguments(choice.plate))
+  }
+
+  claim before exec.start(_, options) { options.group is :tree(_) }
+
   options = exec.Start {
     // C's stdio holds back output to a pipe, but sends each line to a terminal at once. It's wide
     // so that nothing wraps its lines to fit.
@@ -83,6 +92,15 @@ pub fn Runs.next_ended(edit self, plan: Plan) -> Trial? {
 }
 
 fn Run.into_trial(take self, plan: Plan, status: exec.ExitStatus) -> Trial {
+  claim if succeeds { result.plate == @choice.plate }
+
+  // Children gives these two statuses to whatever it has killed for the tuner.
+  claim if succeeds and (@stop is not none or status is :timed_out | :canceled) {
+    result.outcome is :stopped(_)
+  }
+
+  claim if succeeds and result.outcome is :finished(_) { status is :exited(0) }
+
   var said = take @transcript
   said.close()
   stop = if @stop is none and status is :timed_out { Stop.too_slow(plan.time_limit) } else { @stop }
@@ -103,6 +121,13 @@ fn why_not_run(status: exec.ExitStatus) -> Text {
 }
 
 pub fn Runs.cut_hopeless_short(edit self, plan: Plan, rule: Cutoff) {
+  claim before Children<Plate>.stop(_, plate) {
+    (old @by_plate).get(plate) is some(run)
+      and run.choice.may_be_cut_short
+      and run.transcript.forecast() is some(forecast)
+      and rule.is_hopeless(plan, forecast)
+  }
+
   for plate, edit run in @by_plate {
     if run.stop is not none or not run.choice.may_be_cut_short { continue }
     if run.transcript.forecast() is some(forecast) and rule.is_hopeless(plan, forecast) {

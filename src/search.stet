@@ -14,14 +14,7 @@ pub data Choice { plate: Plate, may_be_cut_short: Bool }
 // Returns none if there's no plate left to try.
 pub fn choose(plan: Plan, history: [Trial], running: [Plate]) -> Choice? {
   claim if result is some(choice) { plan.allows(choice.plate) and plan.is_on_steps(choice.plate) }
-  claim if result is some(choice) {
-    every trial in history {
-      if trial.outcome is :failed(_) and trials.is_crash(history, trial.plate) {
-        not trials.is_near(choice.plate, trial.plate, plan.crash_radius)
-      }
-    }
-  }
-
+  claim if result is some(choice) { not trials.is_forbidden(plan, history, choice.plate) }
   claim if result is some(choice) { not running.has(choice.plate) }
 
   // A retry is never cut short, since it has to show whether the failure repeats.

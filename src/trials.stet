@@ -137,6 +137,14 @@ pub fn crashes(trials: [Trial]) -> List<Plate> {
   found
 }
 
+pub spec fn is_forbidden(plan: Plan, trials: [Trial], plate: Plate) -> Bool {
+  any trial in trials {
+    trial.outcome is :failed(_)
+      and is_crash(trials, trial.plate)
+      and is_near(plate, trial.plate, plan.crash_radius)
+  }
+}
+
 // Whether the plates are within `radius` of each other in every zone.
 pub fn is_near(plate: [Thickness], other: [Thickness], radius: Length) -> Bool {
   claim result

@@ -1,4 +1,5 @@
 // The loop that runs a search.
+import exec
 import io
 import tasks
 import ./cutoff { Cutoff }
@@ -33,6 +34,14 @@ type Tuner {
 
 // Goes on from `history`, and returns it with the new trials. No simulator outlives this call.
 pub fn run(plan: Plan, folder: Path, take history: List<Trial>) -> (Ending, List<Trial>) {
+  // There's no way around the claims on these methods.
+  claim never uses Runs.start except [Tuner.start_trials]
+  claim never uses Runs.cut_hopeless_short except [Tuner.cut_hopeless_short]
+  claim never uses exec.start except [Runs.start]
+
+  // However it ends, whatever it has started is then killed.
+  claim after Runs.start(_, _, _) returned _ { Runs.abandon(_) called }
+
   rule = cutoff.learn(plan, history)
   is_on_target = trials.meets_targets(plan, history)
   var tuner = Tuner { plan, folder, history, runs: Runs.new(), rule, is_on_target }
@@ -64,6 +73,13 @@ fn Tuner.search(edit self) -> Ending {
 }
 
 fn Tuner.start_trials(edit self) {
+  claim before Runs.start(_, plan, choice) {
+    plan == old @plan
+      and plan.allows(choice.plate)
+      and plan.is_on_steps(choice.plate)
+      and not trials.is_forbidden(plan, old @history, choice.plate)
+  }
+
   while @runs.count() < @plan.jobs and @history.size + @runs.count() < @plan.max_trials {
     choice = search.choose(@plan, @history, @runs.plates()) else return
     @runs.start(@plan, choice)
@@ -83,8 +99,6 @@ fn Tuner.watch_until_one_ends(edit self) -> Bool {
   claim before Tuner.cut_hopeless_short(_) {
     after Runs.wait(_) returned _ { last Runs.next_ended(_, _) returned none }
   }
-
-  claim never uses Runs.cut_hopeless_short except [Tuner.cut_hopeless_short]
 
   count = @history.size
   while @history.size == count {
@@ -107,7 +121,9 @@ fn Tuner.watch_until_one_ends(edit self) -> Bool {
 }
 
 fn Tuner.cut_hopeless_short(edit self) {
-  claim before Runs.cut_hopeless_short(_, _, rule) { rule == cutoff.learn(old @plan, old @history) }
+  claim before Runs.cut_hopeless_short(_, plan, rule) {
+    plan == old @plan and rule == cutoff.learn(plan, old @history)
+  }
 
   if @rule is some(rule) { @runs.cut_hopeless_short(@plan, rule) }
 }
