@@ -178,6 +178,12 @@ pub fn Plan.miss(self, tones: [Pitch]) -> Interval {
   pitch.distance(tones, @targets)
 }
 
+// Whether every one of the plan's tones is within the tolerance of its target.
+pub spec fn Plan.is_in_tune(self, tones: [Pitch]) -> Bool {
+  tones.size == @targets.size
+    and every i in 0..tones.size { (tones[i] - @targets[i]).abs() <= @tolerance }
+}
+
 pub fn millimeters_text(length: Length) -> Text {
   claim result == "{length / 100}.{(length % 100).zero_pad(2)}"
 

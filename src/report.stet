@@ -45,32 +45,66 @@ pub fn latest_trial(plan: Plan, history: [Trial]) -> Text {
   "trial {history.size}  {plan.arguments(trial.plate).join(" ")}  {ending}"
 }
 
-// Her layout, with each mark replaced by its zone's thickness.
-fn drawing(plan: Plan, plate: [Thickness]) -> Text {
-  var labels = Map<Char, Text>(), width = 0
-  for i, zone in plan.zones {
-    label = millimeters_text(plate[i])
-    width = max(width, label.size)
-    if zone.mark is some(mark) { labels[mark] = label }
+// The thickness of the zone that has this mark, or nothing outside the plate.
+fn label(plan: Plan, plate: [Thickness], mark: Char) -> Text {
+  require plate.size == plan.zones.size
+  claim if plan.zones.any(zone => zone.mark == mark) {
+    any i in 0..plate.size {
+      plan.zones[i].mark == mark and result == millimeters_text(plate[i])
+    }
+  } else {
+    result == ""
   }
 
-  var text = ""
-  for row in plan.layout {
-    cells = row.char_list().map(mark => (labels.get(mark) else "").pad_start(width + 1))
-    text.add("{cells.join("").trim_end()}\n")
-  }
-
-  text
+  at = plan.zones.find_where(zone => zone.mark == mark) else return ""
+  millimeters_text(plate[at])
 }
 
-fn zone_table(plan: Plan, plate: [Thickness]) -> Text {
+// Her layout, with each mark replaced by its zone's thickness.
+fn drawing_cells(plan: Plan, plate: [Thickness]) -> List<List<Text>> {
+  require plate.size == plan.zones.size
+  claim result.size == plan.layout.size
+  claim every y, row in plan.layout {
+    result[y].size == row.char_list().size
+      and every x, mark in row.char_list() { result[y][x] == label(plan, plate, mark) }
+  }
+
+  plan.layout.map(row => row.char_list().map(mark => label(plan, plate, mark)))
+}
+
+// Gives every cell the same width, so that the plate keeps its shape. A blank line follows it.
+fn format_drawing(rows: [List<Text>]) -> Text {
+  if rows.is_empty() { return "" }
+  width = rows.flat_map(cells => cells.map(cell => cell.size)).max() else 0
+  lines = rows.map(cells => cells.map(cell => cell.pad_start(width + 1)).join(""))
+  "{lines.map(line => "{line.trim_end()}\n").join("")}\n"
+}
+
+fn zone_rows(plan: Plan, plate: [Thickness]) -> List<List<Text>> {
+  require plate.size == plan.zones.size
+  claim result.size == plate.size + 1 and result[0] == ["Zone", "Carve to", "Allowed"]
+  claim every i, zone in plan.zones {
+    result[i + 1] is [name, carve_to, _]
+      and name == zone.name
+      and carve_to == "{millimeters_text(plate[i])} mm"
+  }
+
   var rows: List<List<Text>> = [["Zone", "Carve to", "Allowed"]]
   for i, zone in plan.zones {
     allowed = "{millimeters_text(zone.thinnest)} to {millimeters_text(zone.thickest)}"
     rows.push([zone.name, "{millimeters_text(plate[i])} mm", allowed])
   }
 
-  unicode.format_table(rows, [:left, :right, :right])
+  rows
+}
+
+fn carving_guide(plan: Plan, plate: [Thickness]) -> Text {
+  claim result
+    == format_drawing(drawing_cells(plan, plate))
+      + unicode.format_table(zone_rows(plan, plate), [:left, :right, :right])
+
+  drawing = format_drawing(drawing_cells(plan, plate))
+  drawing + unicode.format_table(zone_rows(plan, plate), [:left, :right, :right])
 }
 
 fn hertz_text(tone: Pitch) -> Text { "{pitch.hertz(tone).to_fixed(1)} Hz" }
@@ -94,17 +128,35 @@ fn tally(history: [Trial]) -> Text {
     + "Repeatable crashes: {trials.crashes(history).size}.\n"
 }
 
-pub fn thickness_map(plan: Plan, history: [Trial]) -> Text {
-  best = trials.best(plan, history)
-    else return "No plate to recommend: no trial within the plan's thicknesses has finished.\n\n{tally(history)}"
+fn heading(plan: Plan, number: Int, tones: [Pitch]) -> Text {
+  claim result.starts_with(
+    if plan.is_in_tune(tones) {
+      "Thickness map, from trial {number}. Every tone is within"
+    } else {
+      "Thickness map, from trial {number}. It MISSES"
+    }
+  )
 
+  verdict = if plan.miss(tones) <= plan.tolerance { "Every tone is within" } else { "It MISSES" }
+  "Thickness map, from trial {number}. {verdict} the tolerance of {cents_text(plan.tolerance)} cents.\n"
+}
+
+const no_plate = "No plate to recommend: no trial within the plan's thicknesses has finished.\n"
+
+pub fn thickness_map(plan: Plan, history: [Trial]) -> Text {
+  // The number, the verdict, the thicknesses and the tones are all those of the best trial.
+  claim match trials.best(plan, history) {
+    none => result == "{no_plate}\n{tally(history)}"
+    some(best) => history[best.index] is Trial { plate, outcome: :finished(finish) }
+      and result
+        == "{heading(plan, best.index + 1, finish.tones)}\n{carving_guide(plan, plate)}\n"
+          + "{tone_table(plan, finish.tones)}\n{tally(history)}"
+  }
+
+  best = trials.best(plan, history) else return "{no_plate}\n{tally(history)}"
   trial = history[best.index]
   :finished(finish) = trial.outcome else panic("the best trial has finished")
-  verdict = if trials.meets_targets(plan, history) { "Every tone is within" } else { "It MISSES" }
-  var sections: List<Text> = [
-    "Thickness map, from trial {best.index + 1}. {verdict} the tolerance of {cents_text(plan.tolerance)} cents.\n",
-  ]
-  if not plan.layout.is_empty() { sections.push(drawing(plan, trial.plate)) }
-  sections.extend([zone_table(plan, trial.plate), tone_table(plan, finish.tones), tally(history)])
-  sections.join("\n")
+  title = heading(plan, best.index + 1, finish.tones)
+  guide = carving_guide(plan, trial.plate)
+  "{title}\n{guide}\n{tone_table(plan, finish.tones)}\n{tally(history)}"
 }

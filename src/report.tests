@@ -1,5 +1,5 @@
 import ./samples { failed, finished, small_plan, stopped, tones_off_by }
-import ./trials { Forecast }
+import ./trials { Finish, Forecast }
 
 const a: plan.Plate = [250, 300]
 
@@ -49,4 +49,18 @@ test "each way that a trial can end has its line" {
   expect ending([stopped(a, :hopeless(forecast))]) == "cut short, heading for 90.0 cents off"
   expect ending([stopped(a, :too_slow(1s))]) == "killed at the time limit"
   expect ending([stopped(a, :too_large(1))]) == "killed at the memory limit"
+}
+
+test "the verdict changes at the tolerance, on either side of a target" {
+  (error, verdict) = each((500, "Every"), (-500, "Every"), (501, "It MISSES"), (-501, "It MISSES"))
+  plan = small_plan()
+  finish = Finish { tones: [plan.targets[0], plan.targets[1] + error], wander: [] }
+  expect thickness_map(plan, [Trial { plate: a, outcome: :finished(finish) }])
+    .starts_with("Thickness map, from trial 1. {verdict}")
+}
+
+test "thicknesses of different widths keep the plate's shape, and its holes" {
+  expect format_drawing([["", "2.50"], ["2.50", "", "12.00", ""]])
+    == "        2.50\n  2.50       12.00\n\n"
+  expect format_drawing([]) == ""
 }

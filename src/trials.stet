@@ -100,6 +100,20 @@ pub fn best(plan: Plan, trials: [Trial]) -> Best? {
 }
 
 pub fn meets_targets(plan: Plan, trials: [Trial]) -> Bool {
+  claim result
+    == (best(plan, trials) is some(chosen)
+      and trials[chosen.index].outcome is :finished(finish)
+      and plan.is_in_tune(finish.tones))
+
+  // A plate that's in tune is never passed over for one that isn't.
+  claim every trial in trials {
+    if plan.allows(trial.plate)
+        and trial.outcome is :finished(finish)
+        and plan.is_in_tune(finish.tones) {
+      result
+    }
+  }
+
   best(plan, trials) is some(chosen) and chosen.miss <= plan.tolerance
 }
 
