@@ -35,19 +35,43 @@ fn complain(exit_code: u8, message: Str) -> u8 {
   io.report(exit_code, "platetune: {system.unquoted_line(message)}")
 }
 
-// Prints the map, and returns 0 if its plate meets the targets.
+// Whether all that's been printed is this history's map, and the exit code gives its verdict.
+spec fn is_answer(plan: Plan, history: [Trial], exit_code: u8) -> Bool {
+  io.printed() == report.thickness_map(plan, history).bytes
+    and exit_code == if trials.meets_targets(plan, history) { 0 } else { 1 }
+}
+
 fn print_map(plan: Plan, history: [Trial]) -> u8 {
+  claim if succeeds { is_answer(plan, history, result) }
+
   io.write_stdout(report.thickness_map(plan, history))
   if trials.meets_targets(plan, history) { 0 } else { 1 }
 }
 
 fn show(plan_file: Path, folder: Path) -> u8 {
+  claim if succeeds {
+    any results.load(from, wanted) returned history {
+      from == folder and is_answer(wanted, history, result)
+    }
+  }
+
   wanted = plan.parse(io.read(plan_file))
   if not io.exists(folder) { fail io.error(folder, :missing) }
   print_map(wanted, results.load(folder, wanted))
 }
 
 fn tune(plan_file: Path, folder: Path) -> u8 {
+  claim if succeeds and tuner.run called {
+    any tuner.run(wanted, _, _) returned ended { is_answer(wanted, ended.1, result) }
+  }
+
+  claim if succeeds and tuner.run never called { result == 2 }
+  claim before results.save_map(_, map) {
+    any tuner.run(wanted, _, _) returned ended { map == report.thickness_map(wanted, ended.1) }
+  }
+
+  claim before tuner.run(wanted, into, earlier) { last results.load(into, wanted) returned earlier }
+
   wanted = plan.parse(io.read(plan_file))
   io.make_folders(folder)
   _lock = io.lock("{folder}/", 0s) catch io.Error { reason: :busy, .. } {
@@ -97,6 +121,10 @@ fn perform(action: Action) -> u8 {
 }
 
 fn main() -> u8 {
+  // A map's verdict is the exit code, and a failure is never taken for one.
+  claim every print_map(_, _) returned code { result == code }
+  claim if perform failed _ { result == 2 }
+
   action = cli.read<Action>("platetune") catch e { return cli.report(e) }
   perform(action) catch failure {
     complain(2, match failure {

@@ -161,11 +161,12 @@ test "an interrupted search keeps what had ended, and goes on from there" with s
     expect Exec.calls.size == 3
     expect run_command(tune_command)
       == CommandResult { exit_code: 2, stderr: "platetune: another tuner is using out\n" }
-    expect run_command("show plan.json out").stdout.contains("top    2.00 mm")
+    shown = run_command("show plan.json out")
+    expect shown.exit_code == 1 and shown.stdout.contains("top    2.00 mm")
 
     first.signal(:int)
     expect first.wait_for_exit(1s) == 130 and saved_trials() == 1
-    expect first.stdout().contains("top    2.00 mm")
+    expect first.stdout() == shown.stdout and read_file("out/map.txt") == shown.stdout
     expect run_command(tune_command).stdout
       .contains("3 finished, 0 cut short, 0 killed at a limit, 0 failed")
     expect starts_of(Exec.calls, "top=2.00") == 1 and starts_of(Exec.calls, "top=2.10") == 2
