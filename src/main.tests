@@ -43,6 +43,19 @@ fn starts_of(calls: [List<Text>], plate: Str) -> Int {
 
 fn saved_trials() -> Int { (read_file("out/trials.json") else "").count(`"plate"`) }
 
+// The line that reports each saved trial.
+fn saved_reports() -> List<Text> {
+  scenarios.main_host().run_function(() => {
+    wanted = plan.parse(read_file("plan.json") else "") catch e { panic("{e.reason}") }
+    history = results.load("out", wanted) catch _ { panic("the saved trials can't be read") }
+    List.filled_by(history.size, i => report.latest_trial(wanted, history[..i + 1]))
+  })
+}
+
+fn reports_in(stderr: Str) -> List<Text> {
+  stderr.lines().filter(line => line.starts_with("trial ")).map(line => "{line}")
+}
+
 // How many saved trials ended in this way, for each of the first three plates.
 fn saved_outcomes(kind: Str) -> List<Int> {
   saved = read_file("out/trials.json") else ""
@@ -212,18 +225,37 @@ test "whatever fails, no reported trial is lost, and the search can be completed
     Exec.register("sim", steady(105, estimates: 2), ["top=2.10"])
     first = simulate(() => run_command(tune_command))
     expect saved_trials() >= first.stderr.count("cents off")
+    scenarios.power_loss()
+    survivors = saved_reports()
+    expect reports_in(first.stderr).all(line => survivors.has(line))
 
     // A fault may also hang a simulator, or kill it from outside. Twice killed is a crash.
     kills = saved_outcomes("failed")
     hangs = saved_outcomes("stopped")
     crashes = kills.count(count => count == 2)
     second = run_command(tune_command)
-    expect second.exit_code == 1
+    expect second.exit_code == 1 and saved_reports() == survivors + reports_in(second.stderr)
     expect second.stdout.contains("top    2.10 mm") == (kills[1] < 2 and hangs[1] == 0)
     expect second.stdout.ends_with(
       "{3 - crashes - hangs.sum()} finished, 0 cut short, {hangs.sum()} killed at a limit, "
         + "{kills.sum()} failed.\nRepeatable crashes: {crashes}.\n"
     )
+  })
+}
+
+test "a full disk ends the search with an error, and the trial isn't reported" with scenarios {
+  with_tool(() => {
+    write_plan("2.1")
+    Exec.register("sim", steady(105), ["top=2.00"])
+    Exec.register("sim", steady(100, estimates: 20), ["top=2.10"])
+    tuner = start_command(tune_command)
+    scenarios.wait(1s)
+    scenarios.set_disk_fault(:full)
+    expect tuner.wait_for_exit(5s) == 2 and tuner.stdout().is_empty()
+    expect reports_in(tuner.stderr()) == ["trial 1  top=2.00  84.5 cents off, the best so far"]
+
+    scenarios.set_disk_fault(:ok)
+    expect run_command(tune_command).stdout.starts_with("Thickness map, from trial 2. Every")
   })
 }
 

@@ -13,6 +13,8 @@ Saved is Json { is_saved = true }
 pub data Unusable { reason: Text }
 
 fn saved_for(plan: Plan, history: [Trial]) -> Saved {
+  claim result.trials == history
+
   zones = plan.zones.map(zone => zone.name)
   Saved { simulator: plan.simulator, zones, tones: plan.tone_names, trials: history }
 }
@@ -26,6 +28,15 @@ fn fits(trial: Trial, plan: Plan) -> Bool {
 }
 
 fn decode(source: [u8], plan: Plan) -> List<Trial> {
+  claim if succeeds { result.all(trial => fits(trial, plan)) }
+
+  // What was saved for this plan is accepted, and comes back whole.
+  claim every history: List<Trial> {
+    if json.spells(source, saved_for(plan, history)) and history.all(trial => fits(trial, plan)) {
+      succeeds and result == history
+    }
+  }
+
   saved = json.decode_saved<Saved>(source) catch e { fail Unusable { reason: "it's damaged: {e}" } }
   expected = saved_for(plan, [])
   for (what, found, wanted) in [
@@ -49,12 +60,24 @@ fn trials_file(folder: Path) -> Path { "{folder}/trials.json" }
 
 // Returns no trials if none have been saved yet.
 pub fn load(folder: Path, plan: Plan) -> List<Trial> {
+  // Only a missing file is taken for an empty history, so one that can't be read is never replaced.
+  claim if succeeds {
+    (io.read failed io.Error { reason: :missing, .. } and result.is_empty())
+      or any io.read(_, _) returned source { decode(source, plan) == result }
+  }
+
   source = io.read(trials_file(folder)) catch io.Error { reason: :missing, .. } { return [] }
   decode(source, plan)
 }
 
 // After a crash or a power cut, the file has either the earlier trials or all of these.
 pub fn save(folder: Path, plan: Plan, history: [Trial]) {
+  claim if succeeds {
+    any io.save(_, source, durable) returned _ {
+      durable and json.spells(source, saved_for(plan, history))
+    }
+  }
+
   io.save(trials_file(folder), json.encode(saved_for(plan, history)))
 }
 

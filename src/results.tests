@@ -1,6 +1,6 @@
 import system { Disks, FakeDisk }
 import ./samples { failed, finished, small_plan, stopped, tones_off_by }
-import ./trials { Forecast }
+import ./trials { Finish, Forecast }
 
 with Fs, Disk, Disks, FileInfo, FileControl = FakeDisk.new()
 
@@ -37,4 +37,24 @@ test "a damaged file is refused, and isn't taken for an empty one" {
   source = json.encode(saved_for(small_plan(), one_of_each()))
   damaged = each("", source[..source.size - 1], source.replace("250,300", "250"))
   expect decode(damaged, small_plan()) fails Unusable { .. }
+}
+
+test "any trials that fit the plan are read back as they were saved" (drawn: List<Trial>) {
+  history = drawn
+    .map(trial => Trial { ..trial, plate: [250, 300] })
+    .filter(trial => fits(trial, small_plan()))
+
+  io.make_folders("out")
+  save("out", small_plan(), history)
+  expect load("out", small_plan()) == history
+}
+
+test "a trial with the wrong number of tones is refused" {
+  outcome = each(
+    trials.Outcome.finished(Finish { tones: [1], wander: [] }),
+    :stopped(:hopeless(Forecast { tones: [1, 2, 3], stage: 4, movement: 9 })),
+  )
+
+  source = json.encode(saved_for(small_plan(), [Trial { plate: [250, 300], outcome }]))
+  expect decode(source, small_plan()) fails Unusable { .. }
 }

@@ -39,6 +39,14 @@ pub fn run(plan: Plan, folder: Path, take history: List<Trial>) -> (Ending, List
   claim never uses Runs.cut_hopeless_short except [Tuner.cut_hopeless_short]
   claim never uses exec.start except [Runs.start]
 
+  // The earlier trials are kept, and what's returned has been saved.
+  claim if succeeds { (old history).is_prefix_of(result.1) }
+  claim if succeeds {
+    result.1 == old history or any results.save(_, _, saved) returned _ { saved == result.1 }
+  }
+
+  claim if succeeds and result.0 is :on_target { trials.meets_targets(plan, result.1) }
+
   // However it ends, whatever it has started is then killed.
   claim after Runs.start(_, _, _) returned _ { Runs.abandon(_) called }
 
@@ -60,6 +68,8 @@ pub fn run(plan: Plan, folder: Path, take history: List<Trial>) -> (Ending, List
 }
 
 fn Tuner.search(edit self) -> Ending {
+  claim (old @history).is_prefix_of(@history)
+
   while not @is_on_target {
     @start_trials()
     if @runs.count() == 0 {
@@ -90,6 +100,8 @@ fn is_interrupted() -> Bool { tasks.is_canceled() }
 
 // Returns false if it was interrupted first.
 fn Tuner.watch_until_one_ends(edit self) -> Bool {
+  claim (old @history).is_prefix_of(@history)
+
   // Nothing is recorded without a look for a signal since the simulators were last heard from.
   claim before Tuner.record(_, _) {
     after Runs.wait(_) returned _ { last is_interrupted() returned false }
@@ -131,7 +143,9 @@ fn Tuner.cut_hopeless_short(edit self) {
 fn Tuner.record(edit self, take trial: Trial) {
   // A trial is reported only once it's safely on disk, with all those before it.
   claim before io.print_error(_) { io.save returned _ }
-  claim before results.save(_, _, saved) { saved == old @history + [trial] }
+  claim before results.save(folder, _, saved) {
+    folder == old @folder and saved == old @history + [trial]
+  }
 
   // The map is drawn from the history even after a failure, so that holds only what's been saved.
   claim @history == if results.save returned _ { old @history + [trial] } else { old @history }
