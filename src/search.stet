@@ -17,6 +17,19 @@ pub fn choose(plan: Plan, history: [Trial], running: [Plate]) -> Choice? {
   claim if result is some(choice) { not trials.is_forbidden(plan, history, choice.plate) }
   claim if result is some(choice) { not running.has(choice.plate) }
 
+  // It gives up only once every plate has been tried, is running or is near a repeatable crash.
+  claim if result is none
+      and history.all(trial => trial.plate.size == plan.zones.size)
+      and running.all(plate => plate.size == plan.zones.size) {
+    every plate: Plate {
+      if plan.allows(plate) and plan.is_on_steps(plate) {
+        running.has(plate)
+          or history.any(trial => trial.plate == plate and trial.outcome is not :failed(_))
+          or trials.is_forbidden(plan, history, plate)
+      }
+    }
+  }
+
   // A retry is never cut short, since it has to show whether the failure repeats.
   claim if result is some(choice) and choice.may_be_cut_short {
     every trial in history { trial.plate != choice.plate }

@@ -22,6 +22,10 @@ fn is_settled(trial: Trial, plan: Plan, rule: Cutoff?) -> Bool {
 pub fn Space.new(plan: Plan, history: [Trial], running: [Plate]) -> Space {
   claim result.crashes == trials.crashes(history)
   claim every plate in running { result.taken.has(plate) }
+  claim every plate in result.taken {
+    running.has(plate)
+      or any trial in history { trial.plate == plate and trial.outcome is not :failed(_) }
+  }
 
   rule = cutoff.learn(plan, history)
   var taken = Set.of(running)
@@ -44,18 +48,29 @@ data Region { center: read Plate, radius: Length }
 
 // Whether the region holds the plate's thicknesses in this zone and all the later ones.
 spec fn covers(region: Region, plate: [Thickness], from: Int) -> Bool {
-  region.center.size == plate.size and every i in 0..plate.size {
-    i < from or (region.center[i] - plate[i]).abs() <= region.radius
-  }
+  every i in 0..plate.size { i < from or region.reaches(i, plate[i]) }
+}
+
+spec fn Region.reaches(self, zone: Int, thickness: Int) -> Bool {
+  0 <= zone < @center.size and (@center[zone] - thickness).abs() <= @radius
+}
+
+spec fn is_stepped(plan: Plan, plate: [Thickness], from: Int) -> Bool {
+  plate.size == plan.zones.size
+    and every i in 0..plate.size { i < from or is_a_step(plan.zones[i], plan.step, plate[i]) }
 }
 
 spec fn is_a_step(zone: Zone, step: Thickness, thickness: Int) -> Bool {
   zone.thinnest <= thickness <= zone.thickest and (thickness - zone.thinnest) % step == 0
 }
 
-// Returns none only if no plate on the plan's steps is open.
 pub fn Space.find_open(self, plan: Plan) -> Plate? {
   claim if result is some(plate) { @is_open(plan, plate) }
+  claim if result is none
+      and (every center in @crashes { center.size == plan.zones.size })
+      and (every center in @taken { center.size == plan.zones.size }) {
+    every plate: Plate { not @is_open(plan, plate) }
+  }
 
   var closed = List<Region>(), plate = List<Thickness>()
   for center in @crashes { closed.push(Region { center, radius: plan.crash_radius }) }
@@ -76,17 +91,31 @@ fn complete(edit plate: Plate, plan: Plan, closed: [Region]) -> Bool {
   require plate.size <= plan.zones.size
   claim if not result { plate == old plate }
   claim if result {
-    plate.size == plan.zones.size
+    is_stepped(plan, plate, (old plate).size)
       and (every i in 0..(old plate).size { plate[i] == (old plate)[i] })
-      and (every i in (old plate).size..plate.size {
-        is_a_step(plan.zones[i], plan.step, plate[i])
-      })
       and every region in closed { not covers(region, plate, (old plate).size) }
+  }
+
+  claim if not result {
+    every other: Plate {
+      if is_stepped(plan, other, plate.size) {
+        any region in closed { covers(region, other, plate.size) }
+      }
+    }
   }
 
   at = plate.size
   if at == plan.zones.size { return closed.is_empty() }
-  for thickness in thicknesses_to_try(plan.zones[at], plan.step, closed, at) {
+  candidates = thicknesses_to_try(plan.zones[at], plan.step, closed, at)
+  for thickness in candidates {
+    invariant every tried in candidates {
+      every other: Plate {
+        if not _rest.has(tried) and is_stepped(plan, other, at + 1) {
+          any region in closed { region.reaches(at, tried) and covers(region, other, at + 1) }
+        }
+      }
+    }
+
     plate.push(thickness)
     still_closed = closed.filter(region => (region.center[at] - thickness).abs() <= region.radius)
     if complete(edit plate, plan, still_closed) { return true }
@@ -100,11 +129,36 @@ fn complete(edit plate: Plate, plan: Plan, closed: [Region]) -> Bool {
 // enough to try the thinnest, and the first step above each region.
 fn thicknesses_to_try(zone: Zone, step: Thickness, closed: [Region], at: Size) -> Set<Thickness> {
   claim every thickness in result { is_a_step(zone, step, thickness) }
+  claim every wanted: Int {
+    if is_a_step(zone, step, wanted) {
+      any thickness in result {
+        every region in closed {
+          not region.reaches(at, thickness) or region.reaches(at, wanted)
+        }
+      }
+    }
+  }
 
   var found = Set.of([zone.thinnest])
-  for region in closed {
+  for done, region in closed {
+    invariant every wanted: Int {
+      if is_a_step(zone, step, wanted) {
+        any thinner in found {
+          thinner <= wanted and every passed in closed[..done] {
+            at < passed.center.size and not (thinner <= passed.center[at] + passed.radius < wanted)
+          }
+        }
+      }
+    }
+
     steps = (region.center[at] + region.radius - zone.thinnest).floor_div(step) + 1
     thickness = zone.thinnest + steps * step
+    prove every wanted: Int {
+      if is_a_step(zone, step, wanted) {
+        (wanted < thickness) == (wanted <= region.center[at] + region.radius)
+      }
+    }
+
     if zone.thinnest < thickness <= zone.thickest { found.add(thickness) }
   }
 

@@ -135,6 +135,10 @@ pub fn is_crash(trials: [Trial], plate: Plate) -> Bool {
 // The plates on which the simulator crashes repeatably.
 pub fn crashes(trials: [Trial]) -> List<Plate> {
   claim every plate in result { is_crash(trials, plate) }
+  claim every plate in result {
+    any trial in trials { trial.plate == plate and trial.outcome is :failed(_) }
+  }
+
   claim every trial in trials {
     if trial.outcome is :failed(_) and is_crash(trials, trial.plate) { result.has(trial.plate) }
   }
