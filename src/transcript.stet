@@ -52,10 +52,17 @@ pub fn Transcript.close(edit self) {
 
 // Returns none once the final tones are in, since there's then nothing to gain by cutting it short.
 pub fn Transcript.forecast(self) -> Forecast? {
+  claim if result is not none { @final_tones is none and result == @estimates.forecast() }
+
   if @final_tones is none { @estimates.forecast() } else { none }
 }
 
 pub fn Transcript.finish(self) -> Finish? {
+  claim (result is none) == (@final_tones is none)
+  claim if result is some(finish) {
+    finish.tones == @final_tones and finish.wander == @estimates.wander(finish.tones)
+  }
+
   tones = try @final_tones
   Finish { tones, wander: @estimates.wander(tones) }
 }
