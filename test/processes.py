@@ -11,6 +11,10 @@ from pathlib import Path
 PROGRAM = os.environ["PROGRAM"]
 TOP = Path.cwd()
 
+# The tuner leaves a signal ignored if it's started that way, as under nohup or in the background.
+for kind in signal.SIGINT, signal.SIGHUP:
+    signal.signal(kind, signal.SIG_DFL)
+
 # Each simulator begins with this. None of them flushes its output.
 PRELUDE = """
 import os, signal, sys, time
@@ -128,7 +132,7 @@ os.execvp("yes", ["yes", "estimate tap=150"])
 """
 expect_end(start("flood", FLOOD, time_limit_seconds=1), 1, "killed at the time limit")
 
-for kind in signal.SIGINT, signal.SIGTERM, signal.SIGKILL:
+for kind in signal.SIGINT, signal.SIGTERM, signal.SIGHUP, signal.SIGKILL:
     simulator = f"if run == 1: exec({FLOOD!r})\nprint('final tap=102')"
     tuner = start(kind.name, simulator, max_trials=2)
     wait_for(lambda: len(pids()) == 3)
@@ -155,3 +159,46 @@ for attempt in range(5):
     wait_for(lambda: not survivors())
     tuner.send_signal(signal.SIGCONT)
     expect_end(tuner, -signal.SIGTERM, "interrupted", "0 killed at a limit, 0 failed")
+
+# One trial stays running, with a daemon, while the other ends once the file `go` is there.
+PAIR = """
+if sys.argv[1] == "top=2.00":
+    daemon()
+    time.sleep(100)
+while not os.path.exists("go"):
+    time.sleep(0.02)
+print(f"final tap={open('tone').read()}")
+"""
+
+
+def start_pair(name, tone):
+    tuner = start(name, PAIR, jobs=2, max_trials=2, step_mm=2)
+    Path("tone").write_text(tone)
+    wait_for(lambda: len(pids()) == 3)
+    return tuner
+
+
+# Nothing is left when the targets are met, or when an error ends the search.
+tuner = start_pair("met", "100")
+Path("go").touch()
+expect_end(tuner, 0, "1 finished, 0 cut short, 0 killed at a limit, 0 failed")
+
+tuner = start_pair("unsavable", "102")
+os.mkdir("out/trials.json")
+Path("go").touch()
+expect_end(tuner, 2, "out/trials.json")
+
+# A trial's daemon is gone by the time that the next trial starts, whichever way the first ended.
+expect_end(start("one_after_another", """
+earlier = open("pids").read().split()[:-1]
+if any(os.path.exists(f"/proc/{pid}") for pid in earlier):
+    open("overlapped", "w").close()
+daemon()
+if run == 0:
+    sys.exit(3)
+if run == 2:
+    hoard = b"x" * (200 << 20)
+    time.sleep(100)
+print("final tap=102")
+""", max_trials=4, memory_limit="150M"), 1, "2 finished, 0 cut short, 1 killed at a limit, 1 failed")
+assert not Path("overlapped").exists()
