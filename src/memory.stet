@@ -61,18 +61,24 @@ fn ProcessTable.trial_of(self, simulator: Int, tuner: Int) -> Set<Int> {
 
 pub fn ProcessTable.is_over_limit(self, simulator: Int, tuner: Int, limit: Int) -> Bool {
   var resident = Map<Int, i128>()
-  for pid in @trial_of(simulator, tuner) {
-    // A zombie has no such line.
-    resident[pid] = size_in(read_entry(pid, "status") else continue, "VmRSS:") else continue
-  }
-
+  for pid in @trial_of(simulator, tuner) { resident[pid] = resident_size(pid) else continue }
   if resident.values().sum() <= limit { return false }
 
   // That counted a page once for each process that shares it, as forked workers do. The fair shares
-  // are slow to work out, so they're only read before a kill.
+  // are slow to work out, so they're only read before a kill. They're read twice, because a worker
+  // that ends partway through passes its share to the others, and is then counted again.
+  pids = resident.keys()
+  fair_total(pids) > limit and fair_total(pids) > limit
+}
+
+// Returns none for a process that has ended, even if it's still a zombie.
+fn resident_size(pid: Int) -> i128? { size_in(try read_entry(pid, "status"), "VmRSS:") }
+
+// A process with no fair share may have ended since it was last seen, so its size is read afresh.
+fn fair_total(pids: [Int]) -> i128 {
   var total: i128 = 0
-  for pid, bytes in resident { total += fair_share(pid) else bytes }
-  total > limit
+  for pid in pids { total += fair_share(pid) else resident_size(pid) else 0 }
+  total
 }
 
 // Returns none if the kernel won't say, as for a process that has made itself undumpable.

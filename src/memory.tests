@@ -45,6 +45,12 @@ test "a process that ends while it's being measured isn't charged" {
   expect is_over(simulator, 119) and not is_over(simulator, 120)
 }
 
+test "a worker that ends just before its fair share is read isn't charged" {
+  io.remove("/proc/13/smaps_rollup")
+  io.save("/proc/13/status", "Name:\tsim\nState:\tZ (zombie)\n")
+  expect fair_total([simulator, 13, 99]) == 60 * 1024
+}
+
 test "a simulator that has ended is over no limit, even if its number is in use again" {
   expect not is_over(99, 0) and not is_over(13, 0)
 }

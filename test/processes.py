@@ -121,6 +121,20 @@ time.sleep(1)
 print("final tap=100")
 """, memory_limit="150M"), 0, "1 finished")
 
+# Workers that share those 80 MB keep ending, even as they're being measured.
+expect_end(start("churner", """
+mesh = b"x" * (80 << 20)
+end = time.monotonic() + 1.5
+while time.monotonic() < end:
+    for _ in range(4):
+        if os.fork() == 0:
+            time.sleep(0.01)
+            os._exit(0)
+    for _ in range(4):
+        os.wait()
+print("final tap=100")
+""", memory_limit="150M"), 0, "1 finished")
+
 expect_end(start("crasher", """
 print("final tap=100")
 os.kill(os.getpid(), signal.SIGSEGV)
