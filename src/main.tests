@@ -79,6 +79,17 @@ test "the search ends at the first plate that's on target, and leaves its map" w
   })
 }
 
+test "no more trials run at once than jobs, or in all than max_trials" with scenarios {
+  with_tool(() => {
+    write_plan("4", `"jobs": 3, "max_trials": 5`)
+    Exec.register("sim", steady(110, estimates: 20))
+    tuner = start_command(tune_command)
+    scenarios.wait(1s)
+    expect Exec.calls.size == 3
+    expect tuner.wait_for_exit(10s) == 1 and Exec.calls.size == 5 and saved_trials() == 5
+  })
+}
+
 test "a crash is retried once, and is never recommended" with scenarios {
   with_tool(() => {
     write_plan("2.4", `"jobs": 1, "crash_radius_mm": 0.4`)

@@ -51,6 +51,15 @@ test "a worker that ends just before its fair share is read isn't charged" {
   expect fair_total([simulator, 13, 99]) == 60 * 1024
 }
 
+test "one high reading of the fair shares isn't enough for a kill" {
+  table = ProcessTable.read()
+
+  // These answer for the three resident sizes, and then for the first fair share.
+  for _ in 0..3 { Fs.read.answer_next(:ok(concat(["VmRSS: 100 kB"]))) }
+  Fs.read.answer_next(:ok(concat(["Pss: 100 kB"])))
+  expect not table.is_over_limit(simulator, tuner, 150 * 1024)
+}
+
 test "a simulator that has ended is over no limit, even if its number is in use again" {
   expect not is_over(99, 0) and not is_over(13, 0)
 }

@@ -30,6 +30,16 @@ pub fn choose(plan: Plan, history: [Trial], running: [Plate]) -> Choice? {
     }
   }
 
+  // A failure that's still open is retried before any new plate, however long ago it was.
+  claim every trial in history {
+    if trial.outcome is :failed(_)
+        and Space.new(plan, history, running).is_open(plan, trial.plate) {
+      result is some(choice) and any earlier in history {
+        earlier.plate == choice.plate and earlier.outcome is :failed(_)
+      }
+    }
+  }
+
   // A retry is never cut short, since it has to show whether the failure repeats.
   claim if result is some(choice) and choice.may_be_cut_short {
     every trial in history { trial.plate != choice.plate }

@@ -147,6 +147,10 @@ fn Tuner.record(edit self, take trial: Trial) {
     folder == old @folder and saved == old @history + [trial]
   }
 
+  claim before io.print_error(line) {
+    any results.save(_, _, saved) returned _ { line == report.latest_trial(old @plan, saved) }
+  }
+
   // The map is drawn from the history even after a failure, so that holds only what's been saved.
   claim @history == if results.save returned _ { old @history + [trial] } else { old @history }
   claim succeeds == (results.save returned _)
