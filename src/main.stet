@@ -66,6 +66,10 @@ fn tune(plan_file: Path, folder: Path) -> u8 {
   }
 
   claim if succeeds and tuner.run never called { result == 2 }
+  claim if succeeds {
+    after tuner.run(_, _, _) returned _ { results.save_map returned _ }
+  }
+
   claim before results.save_map(_, map) {
     any tuner.run(wanted, _, _) returned ended { map == report.thickness_map(wanted, ended.1) }
   }

@@ -30,6 +30,9 @@ fn fits(trial: Trial, plan: Plan) -> Bool {
 fn decode(source: [u8], plan: Plan) -> List<Trial> {
   claim if succeeds { result.all(trial => fits(trial, plan)) }
 
+  // A damaged file is never taken for a shorter history.
+  claim if succeeds { json.decode_saved<Saved>(source).trials == result }
+
   // What was saved for this plan is accepted, and comes back whole.
   claim every history: List<Trial> {
     if json.spells(source, saved_for(plan, history)) and history.all(trial => fits(trial, plan)) {
@@ -81,4 +84,10 @@ pub fn save(folder: Path, plan: Plan, history: [Trial]) {
   io.save(trials_file(folder), json.encode(saved_for(plan, history)))
 }
 
-pub fn save_map(folder: Path, map: Str) { io.save("{folder}/map.txt", map) }
+pub fn save_map(folder: Path, map: Str) {
+  claim if succeeds {
+    any io.save(_, contents, _) returned _ { contents == map.bytes }
+  }
+
+  io.save("{folder}/map.txt", map)
+}

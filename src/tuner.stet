@@ -96,6 +96,7 @@ fn Tuner.start_trials(edit self) {
   }
 }
 
+// A claim can name this, but not the call inside it.
 fn is_interrupted() -> Bool { tasks.is_canceled() }
 
 // Returns false if it was interrupted first.
