@@ -118,6 +118,15 @@ test "a trial that succeeds on retry, or that's killed at the time limit, forbid
   })
 }
 
+test "a simulator that prints in bold under tmux hasn't crashed" with scenarios {
+  with_tool(() => {
+    write_plan("2")
+    Exec.register("sim", Script { steps: [:stdout("\u{1b}[1mfinal\u{1b}[m\u{f} tap=100\r\n")] })
+    expect run_command(tune_command).stderr
+      == "trial 1  top=2.00  0.0 cents off, the best so far\nthe targets are met\n"
+  })
+}
+
 test "hopeless trials are cut short, apart from one in ten" with scenarios {
   with_tool(() => {
     write_plan("4", `"jobs": 1, "max_trials": 15`)
