@@ -30,6 +30,8 @@
   the search with an error, and counts against no plate.
 - A line that lacks a positive, finite frequency for any one of the plan's tones is ignored, and so is
   one of over 1 MiB. Standard error is read only to explain a failure.
+- Colors, titles, other control codes and whatever is backed over with a backspace are left out of a
+  line. A carriage return or a move to the first column begins a new one. No other move is followed.
 - A trial that's killed gets SIGKILL, with no warning, and simulators write no core dumps.
 - Memory is resident memory, with shared pages counted once. It's measured ten times a second, so a
   trial can overshoot its limit between two measurements. It's killed only if a second reading

@@ -6,7 +6,10 @@
 // A longer line is skipped, so that a simulator gone wild can't fill the tuner's memory.
 const max_line_bytes = 1 << 20
 
-const escape = 0x1b
+const bell: Char = '\u{7}'
+const backspace: Char = '\u{8}'
+const escape: Char = '\u{1b}'
+const delete: Char = '\u{7f}'
 
 pub type Lines { partial: List<u8> = [], is_too_long: Bool = false }
 
@@ -15,8 +18,8 @@ pub fn Lines.new() -> Lines { Lines {} }
 // Passes on each line that these bytes complete, unless it's blank.
 pub fn Lines.add(edit self, bytes: [u8], on_line: fn(Str)) {
   for byte in bytes {
-    if byte is '\n' | '\r' {
-      line = without_escapes(@partial).utf8_lossy()
+    if ends_line(@partial, byte) {
+      line = visible_text(@partial)
       if not @is_too_long and not line.is_blank() { on_line(line.trim()) }
       @partial.clear()
       @is_too_long = false
@@ -28,17 +31,29 @@ pub fn Lines.add(edit self, bytes: [u8], on_line: fn(Str)) {
   }
 }
 
-type State = in_text | after_escape | in_control_sequence
+// A move to the first column is as good as a carriage return.
+fn ends_line(partial: [u8], byte: u8) -> Bool {
+  byte is '\n' | '\r'
+    or (byte == 'G' and ["\u{1b}[", "\u{1b}[0", "\u{1b}[1"].any(move => partial.ends_with(move)))
+}
 
-// Removes sequences such as ESC [ 1 m, which sets a color, and ESC ( B, which tput adds to a reset.
-fn without_escapes(line: [u8]) -> List<u8> {
-  var text = List<u8>(), state = State.in_text
-  for byte in line {
+type State = in_text | after_escape | in_control_sequence | in_control_string
+
+// What a terminal would show of the line. That leaves out control characters, whatever has been
+// backed over, sequences such as ESC [ 1 m, which sets a color, and strings such as a window's
+// title, which go from ESC ] to a bell or ESC \.
+fn visible_text(line: [u8]) -> Text {
+  var text = "", state = State.in_text
+  for c in line.utf8_lossy().chars {
     match state {
-      :in_text => if byte == escape { state = :after_escape } else { text.push(byte) }
-      :after_escape if byte == '[' => state = :in_control_sequence
-      :after_escape => if byte is not ' '..='/' { state = :in_text }
-      :in_control_sequence => if byte is '@'..='~' { state = :in_text }
+      _ if c == escape => state = :after_escape
+      :in_text if c == backspace => _ = text.pop()
+      :in_text => if c.is_space() or (c >= ' ' and c != delete) { text.push_char(c) }
+      :after_escape if c == '[' => state = :in_control_sequence
+      :after_escape if c is ']' | 'P' | 'X' | '^' | '_' => state = :in_control_string
+      :after_escape => if c is not ' '..='/' { state = :in_text }
+      :in_control_sequence => if c is '@'..='~' { state = :in_text }
+      :in_control_string => if c == bell { state = :in_text }
     }
   }
 
