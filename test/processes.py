@@ -112,6 +112,17 @@ for _ in range(3):
 time.sleep(100)
 """, memory_limit="150M"), 1, "killed at the memory limit", "0 failed")
 
+# Its main thread leaves the work to another, so the process looks like a zombie.
+expect_end(start("threaded", """
+import ctypes, threading
+def work():
+    time.sleep(0.2)
+    hoard = b"x" * (200 << 20)
+    time.sleep(100)
+threading.Thread(target=work).start()
+ctypes.CDLL(None).pthread_exit(None)
+""", memory_limit="150M", time_limit_seconds=20), 1, "killed at the memory limit")
+
 # Five processes hold the same 80 MB.
 expect_end(start("sharer", """
 mesh = b"x" * (80 << 20)
