@@ -69,3 +69,53 @@ test "an absurd size is over the limit, and doesn't overflow" {
   io.save("/proc/14/smaps_rollup", "Pss: 9223372036854775807 kB")
   expect is_over(simulator, 1 << 40)
 }
+
+// How /proc shows a process.
+type Kind = ordinary | share_hidden | main_thread_ended | zombie
+
+data Helper { kind: Kind, parent: u8, own_kilobytes: u16 }
+type Helpers = List<Helper> where it.size <= 8
+
+// The kernel has a folder for each thread, though it lists only the main ones in /proc itself.
+fn add_thread(pid: Int, thread: Int, status: Str) {
+  io.make_folders("/proc/{pid}/task/{thread}")
+  io.make_folders("/proc/{thread}")
+  io.save("/proc/{thread}/status", status)
+}
+
+// Returns how many kB it should be charged.
+fn add_helper(pid: Int, parent: Int, helper: Helper) -> Int {
+  fair = Int(helper.own_kilobytes) + 20
+  resident = fair + 20
+  status = "VmRSS:\t{resident} kB\n"
+  add_thread(
+    pid,
+    pid,
+    if helper.kind is :zombie | :main_thread_ended { "State:\tZ\n" } else { status },
+  )
+  io.save("/proc/{pid}/stat", "{pid} (helper) S {parent} 5 5 0\n")
+  match helper.kind {
+    :ordinary => io.save("/proc/{pid}/smaps_rollup", "Pss: {fair} kB\n")
+    :share_hidden => return resident
+    :main_thread_ended => {
+      for thread in pid + 1..=pid + 2 {
+        add_thread(pid, thread, status)
+        io.save("/proc/{thread}/smaps_rollup", "Pss: {fair} kB\n")
+      }
+    }
+    :zombie => return 0
+  }
+
+  fair
+}
+
+test "a trial is charged exactly once for all that its processes hold" (helpers: Helpers) {
+  var parents: List<Int> = [11, simulator], total = 150
+  for index, helper in helpers {
+    pid = 100 + 10 * index
+    total += add_helper(pid, parents[Int(helper.parent) % parents.size], helper)
+    if helper.kind is not :zombie { parents.push(pid) }
+  }
+
+  expect is_over(simulator, total - 1) and not is_over(simulator, total)
+}
