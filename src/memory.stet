@@ -8,12 +8,25 @@ import io
 // Who was whose parent, at about one moment.
 pub type ProcessTable { parents: Map<Int, Int>, children: Map<Int, List<Int>> }
 
-// Returns none if the process has ended meanwhile, or is hidden from this user.
+// Whether the error only means that the process has ended meanwhile, or is hidden from this user.
+fn is_out_of_sight(pid: Int, error: io.Error) -> Bool {
+  error.reason is :missing | :denied or not io.exists("/proc/{pid}")
+}
+
 fn read_entry(pid: Int, name: Str) -> List<u8>? {
   io.read("/proc/{pid}/{name}") catch e {
-    if e.reason is :missing | :denied or not io.exists("/proc/{pid}") { return none }
+    if is_out_of_sight(pid, e) { return none }
     fail e
   }
+}
+
+fn threads_of(pid: Int) -> List<Int> {
+  names = io.list_names("/proc/{pid}/task") catch e {
+    if is_out_of_sight(pid, e) { return [] }
+    fail e
+  }
+
+  names.filter_map(name => name.to_int())
 }
 
 // The line is "PID (NAME) STATE PARENT …", and the name may hold spaces and parentheses.
@@ -61,14 +74,30 @@ fn ProcessTable.trial_of(self, simulator: Int, tuner: Int) -> Set<Int> {
 
 pub fn ProcessTable.is_over_limit(self, simulator: Int, tuner: Int, limit: Int) -> Bool {
   var resident = Map<Int, i128>()
-  for pid in @trial_of(simulator, tuner) { resident[pid] = resident_size(pid) else continue }
+  for pid in @trial_of(simulator, tuner) {
+    (thread, size) = live_thread(pid) else continue
+    resident[thread] = size
+  }
+
   if resident.values().sum() <= limit { return false }
 
   // That counted a page once for each process that shares it, as forked workers do. The fair shares
   // are slow to work out, so they're only read before a kill. They're read twice, because a worker
   // that ends partway through passes its share to the others, and is then counted again.
-  pids = resident.keys()
-  fair_total(pids) > limit and fair_total(pids) > limit
+  threads = resident.keys()
+  fair_total(threads) > limit and fair_total(threads) > limit
+}
+
+// Returns a thread by which the process can be measured, and its resident size. A process whose
+// main thread has ended looks like a zombie, but /proc shows all its memory under any other's
+// number.
+fn live_thread(pid: Int) -> (Int, i128)? {
+  if resident_size(pid) is some(size) { return (pid, size) }
+  for thread in threads_of(pid) {
+    if resident_size(thread) is some(size) { return (thread, size) }
+  }
+
+  none
 }
 
 // Returns none for a process that has ended, even if it's still a zombie.
