@@ -146,6 +146,19 @@ while time.monotonic() < end:
 print("final tap=100")
 """, memory_limit="150M"), 0, "1 finished")
 
+# Until it execs, a helper that's started by vfork runs in the simulator's own 80 MB. The named pipe
+# holds it at that point, as a busy machine or a slow disk can.
+expect_end(start("spawner", """
+os.mkfifo("gate")
+if os.fork() == 0:
+    time.sleep(1.5)
+    open("gate", "w").close()
+    os._exit(0)
+mesh = b"x" * (80 << 20)
+os.posix_spawnp("true", ["true"], {}, file_actions=[(os.POSIX_SPAWN_OPEN, 0, "gate", os.O_RDONLY, 0)])
+print("final tap=100")
+""", memory_limit="150M"), 0, "1 finished")
+
 expect_end(start("crasher", """
 print("final tap=100")
 os.kill(os.getpid(), signal.SIGSEGV)
