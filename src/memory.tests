@@ -73,40 +73,52 @@ test "an absurd size is over the limit, and doesn't overflow" {
 // How /proc shows a process.
 type Kind = ordinary | share_hidden | main_thread_ended | zombie
 
-data Helper { kind: Kind, parent: u8, own_kilobytes: u16 }
+// A helper may have a child that's easily mistaken for it.
+type Child =
+  | being_spawned  // It's running in the helper's own memory, until it execs.
+  | idle_fork      // It has touched nothing, but has its share of the helper's pages.
+  | busy_fork      // It has done the same work, in memory of its own.
+
+data Helper { kind: Kind, parent: u8, own_kilobytes: u16, child: Child? }
 type Helpers = List<Helper> where it.size <= 8
 
+fn add_process(pid: Int, parent: Int, page_faults: Int) {
+  io.make_folders("/proc/{pid}/task/{pid}")
+  io.save("/proc/{pid}/stat", "{pid} (helper) S {parent} 5 5 0 -1 4194368 {page_faults} 0\n")
+  io.save("/proc/{pid}/status", "State:\tZ (zombie)\n")
+}
+
 // The kernel has a folder for each thread, though it lists only the main ones in /proc itself.
-fn add_thread(pid: Int, thread: Int, status: Str) {
+fn add_thread(pid: Int, thread: Int, fair: Int, from_files: Int) {
   io.make_folders("/proc/{pid}/task/{thread}")
   io.make_folders("/proc/{thread}")
-  io.save("/proc/{thread}/status", status)
+  io.save("/proc/{thread}/status", "VmRSS:\t{fair + 20} kB\nRssFile:\t{from_files} kB\n")
+  io.save("/proc/{thread}/smaps_rollup", "Pss: {fair} kB\n")
 }
 
 // Returns how many kB it should be charged.
+fn add_child(pid: Int, parent: Int, child: Child, fair: Int) -> Int {
+  add_process(pid, parent, page_faults: if child is :busy_fork { 5000 } else { 3 })
+  add_thread(pid, pid, fair, from_files: if child is :idle_fork { 4 } else { 16 })
+  if child is :being_spawned { 0 } else { fair }
+}
+
+// Returns how many kB it and its child should be charged.
 fn add_helper(pid: Int, parent: Int, helper: Helper) -> Int {
+  add_process(pid, parent, page_faults: 5000)
+  if helper.kind is :zombie { return 0 }
+
   fair = Int(helper.own_kilobytes) + 20
-  resident = fair + 20
-  status = "VmRSS:\t{resident} kB\n"
-  add_thread(
-    pid,
-    pid,
-    if helper.kind is :zombie | :main_thread_ended { "State:\tZ\n" } else { status },
-  )
-  io.save("/proc/{pid}/stat", "{pid} (helper) S {parent} 5 5 0\n")
-  match helper.kind {
-    :ordinary => io.save("/proc/{pid}/smaps_rollup", "Pss: {fair} kB\n")
-    :share_hidden => return resident
-    :main_thread_ended => {
-      for thread in pid + 1..=pid + 2 {
-        add_thread(pid, thread, status)
-        io.save("/proc/{thread}/smaps_rollup", "Pss: {fair} kB\n")
-      }
-    }
-    :zombie => return 0
+  threads: List<Int> = if helper.kind is :main_thread_ended { [pid + 1, pid + 2] } else { [pid] }
+  for thread in threads { add_thread(pid, thread, fair, from_files: 16) }
+  var total = fair
+  if helper.kind is :share_hidden {
+    io.remove("/proc/{pid}/smaps_rollup")
+    total += 20
   }
 
-  fair
+  if helper.child is some(child) { total += add_child(pid + 5, pid, child, fair) }
+  total
 }
 
 test "a trial is charged exactly once for all that its processes hold" (helpers: Helpers) {
