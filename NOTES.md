@@ -35,7 +35,8 @@
 - A trial that's killed gets SIGKILL, with no warning, and simulators write no core dumps.
 - Memory is resident memory, with shared pages counted once. It's measured ten times a second, so a
   trial can overshoot its limit between two measurements. It's killed only if a second reading
-  agrees.
+  agrees. Linux doesn't say which children still run in their parent's memory, as while a helper is
+  being started. They're told by their page faults and sizes, so an idle fork may go uncounted.
 - Trials that are running when the tuner is stopped, or when the targets are met, are killed and
   forgotten. They don't count toward `max_trials`.
 - A failure is held for 50 ms before it counts. If the tuner is stopped in that time, as at a shutdown

@@ -5,8 +5,11 @@
 // and knows why.
 import io
 
-// Who was whose parent, at about one moment.
-pub type ProcessTable { parents: Map<Int, Int>, children: Map<Int, List<Int>> }
+// A process takes only a handful between a vfork and its exec.
+const few_page_faults = 100
+
+// Who was whose parent, at about one moment. `untouched` has those with few page faults so far.
+pub type ProcessTable { parents: Map<Int, Int>, children: Map<Int, List<Int>>, untouched: Set<Int> }
 
 // Whether the error only means that the process has ended meanwhile, or is hidden from this user.
 fn is_out_of_sight(pid: Int, error: io.Error) -> Bool {
@@ -29,10 +32,15 @@ fn threads_of(pid: Int) -> List<Int> {
   names.filter_map(name => name.to_int())
 }
 
+table StatField | words_after_name: Int {
+  parent        | 1
+  page_faults   | 7
+}
+
 // The line is "PID (NAME) STATE PARENT …", and the name may hold spaces and parentheses.
-fn parent_in(stat: [u8]) -> Int? {
+fn field_in(stat: [u8], field: StatField) -> Int? {
   (_, fields) = stat.cut_last(')')
-  (try (try fields).words().get(1)).to_int()
+  (try (try fields).words().get(field.words_after_name)).to_int()
 }
 
 // Finds a line such as "VmRSS:  1736 kB", and returns its bytes.
@@ -42,12 +50,16 @@ fn size_in(report: [u8], label: Str) -> i128? {
 }
 
 pub fn ProcessTable.read() -> ProcessTable {
-  var table = ProcessTable { parents: Map(), children: Map() }
+  var table = ProcessTable { parents: Map(), children: Map(), untouched: Set() }
   for name in io.list_names("/proc") {
     pid = name.to_int() else continue
-    parent = parent_in(read_entry(pid, "stat") else continue) else continue
+    stat = read_entry(pid, "stat") else continue
+    parent = field_in(stat, :parent) else continue
     table.parents[pid] = parent
     table.children.get_or_insert(parent, []).push(pid)
+    if field_in(stat, :page_faults) is some(faults) and faults < few_page_faults {
+      table.untouched.add(pid)
+    }
   }
 
   table
@@ -85,7 +97,7 @@ pub fn ProcessTable.is_over_limit(self, simulator: Int, tuner: Int, limit: Int) 
   // are slow to work out, so they're only read before a kill. They're read twice, because a worker
   // that ends partway through passes its share to the others, and is then counted again.
   threads = resident.keys()
-  fair_total(threads) > limit and fair_total(threads) > limit
+  @fair_total(threads) > limit and @fair_total(threads) > limit
 }
 
 // Returns a thread by which the process can be measured, and its resident size. A process whose
@@ -103,10 +115,28 @@ fn live_thread(pid: Int) -> (Int, i128)? {
 // Returns none for a process that has ended, even if it's still a zombie.
 fn resident_size(pid: Int) -> i128? { size_in(try read_entry(pid, "status"), "VmRSS:") }
 
-// A process with no fair share may have ended since it was last seen, so its size is read afresh.
-fn fair_total(pids: [Int]) -> i128 {
+fn size_from_files(pid: Int) -> i128? { size_in(try read_entry(pid, "status"), "RssFile:") }
+
+// A child of vfork, as from system or posix_spawn, runs in its parent's memory until it execs, and
+// both report all of it. /proc doesn't say which those are. But a forked child starts without its
+// parent's pages of files, and takes many page faults to catch up.
+fn ProcessTable.is_in_parents_memory(self, pid: Int) -> Bool {
+  if not @untouched.has(pid) { return false }
+  size = size_from_files(pid) else return false
+  (parent, _) = live_thread(@parents[pid]) else return false
+  size_from_files(parent) == size
+}
+
+fn ProcessTable.fair_total(self, pids: [Int]) -> i128 {
   var total: i128 = 0
-  for pid in pids { total += fair_share(pid) else resident_size(pid) else 0 }
+  for pid in pids {
+    if @is_in_parents_memory(pid) { continue }
+
+    // A process with no fair share may have ended since it was last seen, so its size is read
+    // afresh.
+    total += fair_share(pid) else resident_size(pid) else 0
+  }
+
   total
 }
 

@@ -48,7 +48,7 @@ test "a process that ends while it's being measured isn't charged" {
 test "a worker that ends just before its fair share is read isn't charged" {
   io.remove("/proc/13/smaps_rollup")
   io.save("/proc/13/status", "Name:\tsim\nState:\tZ (zombie)\n")
-  expect fair_total([simulator, 13, 99]) == 60 * 1024
+  expect ProcessTable.read().fair_total([simulator, 13, 99]) == 60 * 1024
 }
 
 test "one high reading of the fair shares isn't enough for a kill" {
