@@ -35,6 +35,29 @@ test "every plate is tried once, and then there are no more" (seed: Int) {
   expect full_runs == 2
 }
 
+// One zone of 201 plates, from 2.00 to 4.00 mm.
+fn one_zone_plan(seed: Int) -> Plan {
+  zones: List<Zone> = [Zone { name: "top", thinnest: 200, thickest: 400 }]
+  Plan { ..small_plan(), zones, layout: [], step: 1, tolerance: 0, seed }
+}
+
+// Whether so many more trials come across the wanted thickness, if they all finish.
+fn finds(plan: Plan, earlier: [Trial], wanted: Int, tries: Int) -> Bool {
+  var history = copy earlier
+  for _ in 0..tries {
+    choice = choose(plan, history, []) else return false
+    if choice.plate[0] == wanted { return true }
+    history.push(finished(choice.plate, choice.plate[0] - wanted))
+  }
+
+  false
+}
+
+test "once the time limit is raised, the search goes where trials were too slow" {
+  earlier = [finished([250], -100), finished([290], -60), stopped([310], :too_slow(1m))]
+  expect finds(one_zone_plan(seed: 1), earlier, wanted: 350, tries: 10)
+}
+
 fn pitches(frequencies: [F64]) -> List<Pitch> {
   frequencies.map(hertz => pitch.of_hertz(hertz) else panic("the toy's tones are positive"))
 }
