@@ -58,6 +58,33 @@ test "once the time limit is raised, the search goes where trials were too slow"
   expect finds(one_zone_plan(seed: 1), earlier, wanted: 350, tries: 10)
 }
 
+type Past = finished | crashed | too_slow | too_large
+type Pasts = List<(Past, u8)> where it.size <= 12
+
+test "a kill at a limit that has since been raised has no say in the choice" (
+  pasts: Pasts,
+  seed: Int,
+) {
+  plan = one_zone_plan(seed)
+
+  // A lone failure outside her thicknesses counts as a trial, and says nothing.
+  var history = List<Trial>(), without_kills = List<Trial>()
+  for index, (past, offset) in pasts {
+    plate: Plate = [200 + Int(offset) % 201]
+    ended: List<Trial> = match past {
+      :finished => [finished(plate, plate[0] - 350)]
+      :crashed => [failed(plate), failed(plate)]
+      :too_slow => [stopped(plate, :too_slow(plan.time_limit - 1ms))]
+      :too_large => [stopped(plate, :too_large(plan.memory_limit - 1))]
+    }
+
+    history.extend(ended)
+    without_kills.extend(if past is :finished | :crashed { ended } else { [failed([1 + index])] })
+  }
+
+  expect choose(plan, history, [])?.plate == choose(plan, without_kills, [])?.plate
+}
+
 fn pitches(frequencies: [F64]) -> List<Pitch> {
   frequencies.map(hertz => pitch.of_hertz(hertz) else panic("the toy's tones are positive"))
 }
