@@ -46,7 +46,7 @@
   its surroundings.
 - Between runs, anything in the plan may change except the simulator's command and the names and
   order of the zones and tones. A plate that was killed may be tried again once its reason no longer
-  holds, as when a limit is raised or a target is moved.
+  holds, as when a limit is raised or a target is moved. The search then stops keeping away from it.
 - The tuner can't tell that the simulator itself has been changed or mended. Use a new folder then.
 - A damaged trials.json is refused and left alone. Only one tuner can use a folder at a time.
 - map.txt is written when `tune` ends or is interrupted, so after a SIGKILL or an error it may be from

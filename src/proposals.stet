@@ -21,14 +21,14 @@ const most_reach = 0.6
 const weight_of_a_forecast = 0.1
 
 // A trial that says something about its part of the plan. It has no tones if it crashed or broke a
-// limit.
+// limit that still holds.
 data Landmark { plate: read Plate, tones: read List<Pitch>?, weight: F64 }
 
 // Returns none if it didn't come across an open plate.
 pub fn propose(plan: Plan, history: [Trial], room: Space, edit rng: Rng) -> Plate? {
   claim if result is some(plate) { room.is_open(plan, plate) }
 
-  known = landmarks(history, room)
+  known = landmarks(plan, history, room)
   has_enough = known.count(each => each.tones is not none) > plan.zones.size
   if has_enough
       and not rng.chance(chance_of_exploring)
@@ -39,7 +39,7 @@ pub fn propose(plan: Plan, history: [Trial], room: Space, edit rng: Rng) -> Plat
   explore(plan, known, room, edit rng)
 }
 
-fn landmarks(history: [Trial], room: Space) -> List<Landmark> {
+fn landmarks(plan: Plan, history: [Trial], room: Space) -> List<Landmark> {
   var known = List<Landmark>()
   for plate in room.crashes { known.push(Landmark { plate, tones: none, weight: 0.0 }) }
   for trial in history {
@@ -49,8 +49,9 @@ fn landmarks(history: [Trial], room: Space) -> List<Landmark> {
       :stopped(:hopeless(forecast)) => {
         known.push(Landmark { plate, tones: forecast.tones, weight: weight_of_a_forecast })
       }
-      :stopped(:too_slow(_) | :too_large(_)) =>
+      :stopped(stop) => if stop.breaks_a_limit(plan) {
         known.push(Landmark { plate, tones: none, weight: 0.0 })
+      }
       :failed(_) => {}
     }
   }

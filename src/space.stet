@@ -14,8 +14,7 @@ fn is_settled(trial: Trial, plan: Plan, rule: Cutoff?) -> Bool {
     :finished(_) => true
     :failed(_) => false
     :stopped(:hopeless(forecast)) => rule is some(known) and known.is_hopeless(plan, forecast)
-    :stopped(:too_slow(limit)) => limit >= plan.time_limit
-    :stopped(:too_large(limit)) => limit >= plan.memory_limit
+    :stopped(stop) => stop.breaks_a_limit(plan)
   }
 }
 

@@ -24,6 +24,15 @@ pub type Fault = exit_code(Int) | signal(Int) | no_final_tones
 // The last two cases hold the limit that the trial broke.
 pub type Stop = hopeless(Forecast) | too_slow(time.Seconds) | too_large(Int)
 
+// Whether the trial broke a limit that she hasn't raised since.
+pub fn Stop.breaks_a_limit(self, plan: Plan) -> Bool {
+  match self {
+    :hopeless(_) => false
+    :too_slow(limit) => limit >= plan.time_limit
+    :too_large(limit) => limit >= plan.memory_limit
+  }
+}
+
 // A trial's latest estimate, the stage that it came at, and how far its last few estimates moved.
 pub data Forecast { tones: List<Pitch>, stage: Size, movement: Interval }
 
