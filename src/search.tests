@@ -58,6 +58,16 @@ test "once the time limit is raised, the search goes where trials were too slow"
   expect finds(one_zone_plan(seed: 1), earlier, wanted: 350, tries: 10)
 }
 
+test "one trial that stalled doesn't keep the search from all the plates beyond it" {
+  plan = one_zone_plan(seed: 1)
+  earlier = [
+    finished([250], -100),
+    finished([290], -60),
+    stopped([310], :too_slow(plan.time_limit)),
+  ]
+  expect finds(plan, earlier, wanted: 350, tries: 30)
+}
+
 type Past = finished | crashed | too_slow | too_large
 type Pasts = List<(Past, u8)> where it.size <= 12
 
