@@ -95,6 +95,29 @@ test "a kill at a limit that has since been raised has no say in the choice" (
   expect choose(plan, history, [])?.plate == choose(plan, without_kills, [])?.plate
 }
 
+type Top = Int where 200 <= it <= 400
+
+test "whatever became of one plate, any other that isn't forbidden is soon found" (
+  past: Past,
+  tried: Top,
+  wanted: Top,
+  seed: Int,
+) {
+  set_time_limit(120s)
+  plan = one_zone_plan(seed)
+  if (wanted - tried).abs() <= if past is :crashed { plan.crash_radius } else { 0 } { return }
+
+  plate: Plate = [tried]
+  earlier: List<Trial> = match past {
+    :finished => [finished(plate, tried - wanted)]
+    :crashed => [failed(plate), failed(plate)]
+    :too_slow => [stopped(plate, :too_slow(plan.time_limit))]
+    :too_large => [stopped(plate, :too_large(plan.memory_limit))]
+  }
+
+  expect finds(plan, earlier, wanted, tries: 100)
+}
+
 fn pitches(frequencies: [F64]) -> List<Pitch> {
   frequencies.map(hertz => pitch.of_hertz(hertz) else panic("the toy's tones are positive"))
 }
