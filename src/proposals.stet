@@ -24,11 +24,13 @@ const weight_of_a_forecast = 0.1
 // limit that still holds.
 data Landmark { plate: read Plate, tones: read List<Pitch>?, weight: F64 }
 
-// Returns none if it didn't come across an open plate.
-pub fn propose(plan: Plan, history: [Trial], room: Space, edit rng: Rng) -> Plate? {
+// Returns none if it didn't come across an open plate. A bold proposal doesn't keep away from
+// trouble, apart from the plates that are forbidden.
+pub fn propose(plan: Plan, history: [Trial], room: Space, is_bold: Bool, edit rng: Rng) -> Plate? {
   claim if result is some(plate) { room.is_open(plan, plate) }
 
-  known = landmarks(plan, history, room)
+  var known = landmarks(plan, history, room)
+  if is_bold { known.retain(each => each.tones is not none) }
   has_enough = known.count(each => each.tones is not none) > plan.zones.size
   if has_enough
       and not rng.chance(chance_of_exploring)

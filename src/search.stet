@@ -9,6 +9,10 @@ import ./trials { Trial }
 // they settled, and their wander would never be learned.
 const full_run_interval = 10
 
+// One in this many pays no heed to trouble nearby. Otherwise a single crash or kill would keep the
+// search from everything beyond it. These come halfway between the full runs, which need to finish.
+const bold_interval = 10
+
 pub data Choice { plate: Plate, may_be_cut_short: Bool }
 
 // Returns none if there's no plate left to try.
@@ -60,5 +64,6 @@ fn candidate(plan: Plan, history: [Trial], room: Space, number: Int) -> Plate? {
   }
 
   var rng = random.stream(plan.seed, number)
-  proposals.propose(plan, history, room, edit rng) else room.find_open(plan)
+  is_bold = number % bold_interval == bold_interval / 2
+  proposals.propose(plan, history, room, is_bold, edit rng) else room.find_open(plan)
 }
