@@ -59,6 +59,12 @@ test "the verdict changes at the tolerance, on either side of a target" {
     .starts_with("Thickness map, from trial 1. {verdict}")
 }
 
+test "a fine tolerance isn't rounded" {
+  plan = Plan { ..small_plan(), tolerance: 14 }
+  expect heading(plan, 1, [plan.targets[0] + 14, plan.targets[1]])
+    == "Thickness map, from trial 1. Every tone is within the tolerance of 0.14 cents.\n"
+}
+
 test "thicknesses of different widths keep the plate's shape, and its holes" {
   expect format_drawing([["", "2.50"], ["2.50", "", "12.00", ""]])
     == "        2.50\n  2.50       12.00\n\n"
