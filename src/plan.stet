@@ -47,7 +47,7 @@ data WrittenZone is Json {
   mark: Text? = none,
 }
 
-type Cents = Decimal(2)
+pub type Cents = Decimal(2)
 type WrittenTolerance = Cents where 0 <= it <= 1200
 type WrittenRadius = Millimeters where 0 <= it <= 1000
 type Positive = Int where it >= 1

@@ -65,6 +65,11 @@ test "a fine tolerance isn't rounded" {
     == "Thickness map, from trial 1. Every tone is within the tolerance of 0.14 cents.\n"
 }
 
+test "the map gives the very tolerance that's in her plan" (tolerance: pitch.Interval) {
+  words = heading(Plan { ..small_plan(), tolerance }, 1, tones_off_by(0)).words().list()
+  expect plan.Cents.read(words[words.size - 2])?.units == tolerance
+}
+
 test "thicknesses of different widths keep the plate's shape, and its holes" {
   expect format_drawing([["", "2.50"], ["2.50", "", "12.00", ""]])
     == "        2.50\n  2.50       12.00\n\n"
