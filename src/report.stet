@@ -3,7 +3,7 @@ import printf
 import unicode
 import unix
 import ./pitch { Pitch, cents_text }
-import ./plan { Plan, Thickness, millimeters_text }
+import ./plan { Cents, Plan, Thickness, millimeters_text }
 import ./trials { Failure, Trial }
 
 fn failure_text(failure: Failure) -> Text {
@@ -128,6 +128,9 @@ fn tally(history: [Trial]) -> Text {
     + "Repeatable crashes: {trials.crashes(history).size}.\n"
 }
 
+// Like the other cents it has one decimal, unless she gave it two.
+fn tolerance_text(plan: Plan) -> Text { Cents.units(plan.tolerance).text().trim_suffix("0") }
+
 fn heading(plan: Plan, number: Int, tones: [Pitch]) -> Text {
   claim result.starts_with(
     if plan.is_in_tune(tones) {
@@ -138,7 +141,7 @@ fn heading(plan: Plan, number: Int, tones: [Pitch]) -> Text {
   )
 
   verdict = if plan.miss(tones) <= plan.tolerance { "Every tone is within" } else { "It MISSES" }
-  "Thickness map, from trial {number}. {verdict} the tolerance of {cents_text(plan.tolerance)} cents.\n"
+  "Thickness map, from trial {number}. {verdict} the tolerance of {tolerance_text(plan)} cents.\n"
 }
 
 const no_plate = "No plate to recommend: no trial within the plan's thicknesses has finished.\n"
