@@ -42,6 +42,9 @@ pub fn Runs.start(edit self, plan: Plan, choice: Choice) {
 
   claim before exec.start(_, options) { options.group is :tree(_) }
 
+  // Its outcome will go down under that plate, and it can be cut short only if the choice allows.
+  claim @by_plate.get(choice.plate) is some(run) and run.choice == choice and run.stop is none
+
   options = exec.Start {
     // C's stdio holds back output to a pipe, but sends each line to a terminal at once. It's wide
     // so that nothing wraps its lines to fit.
@@ -76,6 +79,17 @@ pub fn Runs.wait(edit self) {
 
 // Takes in what the simulators have written, and returns the next trial that has ended.
 pub fn Runs.next_ended(edit self, plan: Plan) -> Trial? {
+  // A trial is judged by how a simulator really ended.
+  claim before Run.into_trial(_, _, status) {
+    any Children<Plate>.next(_) returned event {
+      event is some(:exited(_, ended)) and ended.status == status
+    }
+  }
+
+  claim if succeeds and result is some(trial) {
+    any Run.into_trial(_, _, _) returned made { made == trial }
+  }
+
   while @processes.next() is some(event) {
     match event {
       :output(plate, bytes) => @by_plate[plate].transcript.add_output(bytes)
@@ -99,7 +113,9 @@ fn Run.into_trial(take self, plan: Plan, status: exec.ExitStatus) -> Trial {
     result.outcome is :stopped(_)
   }
 
-  claim if succeeds and result.outcome is :finished(_) { status is :exited(0) }
+  claim if succeeds and result.outcome is :finished(finish) {
+    status is :exited(0) and any Transcript.finish(_) returned heard { heard == finish }
+  }
 
   var said = take @transcript
   said.close()
@@ -154,6 +170,8 @@ pub fn Runs.enforce_memory_limit(edit self, limit: Int) {
 
 // Kills whatever is still running, and waits until it's gone. Those trials are forgotten.
 pub fn Runs.abandon(edit self) {
+  claim Children<Plate>.stop_all called
+
   @processes.stop_all()
   @by_plate.clear()
 }

@@ -38,6 +38,8 @@ pub fn run(plan: Plan, folder: Path, take history: List<Trial>) -> (Ending, List
   claim never uses Runs.start except [Tuner.start_trials]
   claim never uses Runs.cut_hopeless_short except [Tuner.cut_hopeless_short]
   claim never uses exec.start except [Runs.start]
+  claim never uses Tuner.record except [Tuner.watch_until_one_ends]
+  claim never uses results.save except [Tuner.record]
 
   // The earlier trials are kept, and what's returned has been saved.
   claim if succeeds { (old history).is_prefix_of(result.1) }
@@ -106,6 +108,11 @@ fn Tuner.watch_until_one_ends(edit self) -> Bool {
   // Nothing is recorded without a look for a signal since the simulators were last heard from.
   claim before Tuner.record(_, _) {
     after Runs.wait(_) returned _ { last is_interrupted() returned false }
+  }
+
+  // What's recorded is the trial that has just ended.
+  claim before Tuner.record(_, trial) {
+    any Runs.next_ended(_, _) returned ended { ended == trial }
   }
 
   // No trial is judged while one that has ended is waiting to be recorded.
