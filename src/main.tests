@@ -309,6 +309,33 @@ test "a bad plan or damaged results stop it before anything runs" with scenarios
   })
 }
 
+// It has every kind of outcome, as the program wrote them.
+const saved_sample = """
+  \{"simulator":["sim"],"zones":["top"],"tones":["tap"],"trials":[
+  \{"plate":[200],"outcome":\{"failed":\{"fault":\{"exit_code":1},"last_line":"no license"}}},
+  \{"plate":[200],"outcome":\{"failed":\{"fault":\{"signal":6},"last_line":""}}},
+  \{"plate":[220],"outcome":\{"failed":\{"fault":"no_final_tones","last_line":"meshing"}}},
+  \{"plate":[220],"outcome":\{"finished":\{"tones":[798263],"wander":[18894,6913,0]}}},
+  \{"plate":[230],"outcome":\{"stopped":\{"hopeless":\{"tones":[893659],"stage":9,"movement":4}}}},
+  \{"plate":[240],"outcome":\{"stopped":\{"too_slow":10}}},
+  \{"plate":[250],"outcome":\{"stopped":\{"too_large":2147483648}}}]}
+  """
+
+test "a search goes on from a file that an earlier version saved" with scenarios {
+  with_tool(() => {
+    write_plan("2.5")
+    write_file("out/trials.json", saved_sample)
+    expect run_command("show plan.json out").stdout.ends_with(
+      "1 finished, 1 cut short, 2 killed at a limit, 3 failed.\nRepeatable crashes: 1.\n"
+    )
+
+    // Only the plate that was cut short is open, since too few have finished to call it hopeless.
+    Exec.register("sim", steady(100))
+    expect run_command(tune_command).stdout.starts_with("Thickness map, from trial 8. Every")
+    expect Exec.calls == [["sim", "top=2.30"]]
+  })
+}
+
 test "the toy prints its estimates and then its tones" with scenarios {
   with_tool(() => {
     result = run_command("toy --flakiness 0 upper=3 center=3 lower=3 flanks=3 edge=3")
