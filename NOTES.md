@@ -7,7 +7,17 @@
 - **Which plate is the best?** SPEC.md doesn't say. Here it's the one whose worst tone is nearest to
   its target, in cents, so no tone is given up to improve the others.
 - **What makes a crash repeatable?** Here it's two failures of the same plate, even if they differ. A
-  kill from outside, as by the kernel when memory runs out, is a failure too.
+  kill from outside, as by the kernel when memory runs out, is a failure too. So is a
+  shutdown that reaches the simulators over 50 ms before the tuner, and two of those can forbid a good
+  plate. The alternative is never to count a death by SIGTERM, SIGINT or SIGHUP, but then a simulator
+  that gives up in that way would never be steered around.
+- **Should Ctrl-Z pause the trials?** Here it stops only the tuner, as does a report that nobody is
+  reading. The simulators go on with no limit enforced, and their time still counts. One that prints a
+  lot has to wait for the tuner, and may then be killed as too slow. The alternative is to stop them
+  and their clocks too.
+- **How slow a starter deserves its chance?** One that sits still for longer than any finished trial
+  did, and then jumps, is cut short, until a full run has shown that this can happen. The alternative
+  is a setting that turns early stopping off.
 - **May the map have a plate that's between her steps?** If she changes `step_mm` or `min_mm` between
   runs, no new trial is off the new steps. But an earlier plate that's still within her thicknesses
   can be recommended, since it was simulated and rule 1 asks for the best one.
@@ -33,6 +43,8 @@
 - Colors, titles, other control codes and whatever is backed over with a backspace are left out of a
   line. A carriage return or a move to the first column begins a new one. No other move is followed.
 - A trial that's killed gets SIGKILL, with no warning, and simulators write no core dumps.
+- Each trial has a watcher process, named stet-exec, which does the cleaning up. If that gets SIGKILL,
+  as from `kill -9 $(pidof platetune)`, the simulator dies but what it started may run on.
 - Memory is resident memory, with shared pages counted once. It's measured ten times a second, so a
   trial can overshoot its limit between two measurements. It's killed only if a second reading
   agrees. Linux doesn't say which children still run in their parent's memory, as while a helper is
