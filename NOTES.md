@@ -1,30 +1,17 @@
 # Notes
 
 ## Open questions
-- **What does her simulator look like?** SPEC.md gives it no interface, so the tuner defines one:
-  thicknesses go in as `ZONE=MM` arguments, and tones come out on `estimate` and `final` lines. A
-  real simulator will probably need a short wrapper script.
-- **Which plate is the best?** SPEC.md doesn't say. Here it's the one whose worst tone is nearest to
-  its target, in cents, so no tone is given up to improve the others.
-- **What makes a crash repeatable?** Here it's two failures of the same plate, even if they differ. A
-  kill from outside, as by the kernel when memory runs out, is a failure too. So is a
-  shutdown that reaches the simulators over 50 ms before the tuner, and two of those can forbid a good
-  plate. The alternative is never to count a death by SIGTERM, SIGINT or SIGHUP, but then a simulator
-  that gives up in that way would never be steered around.
 - **Should Ctrl-Z pause the trials?** Here it stops only the tuner, as does a report that nobody is
   reading. The simulators go on with no limit enforced, and their time still counts. One that prints a
   lot has to wait for the tuner, and may then be killed as too slow. The alternative is to stop them
   and their clocks too.
-- **How slow a starter deserves its chance?** One that sits still for longer than any finished trial
-  did, and then jumps, is cut short, until a full run has shown that this can happen. The alternative
-  is a setting that turns early stopping off.
 - **May the map have a plate that's between her steps?** If she changes `step_mm` or `min_mm` between
   runs, no new trial is off the new steps. But an earlier plate that's still within her thicknesses
   can be recommended, since it was simulated and rule 1 asks for the best one.
 
 ## Rules that must always hold
 1. The plate I'm told to carve was simulated to the end, is within my thicknesses, and is the best
-   such plate so far.
+   such plate so far. The best is the one whose worst tone is nearest to its target, in cents.
 2. Thicknesses are forbidden only near a crash that repeated. A trial that the tuner killed, or one
    that succeeded on retry, is never a crash.
 3. The simulator is never started on a plate that's forbidden or outside my thicknesses, or on one
@@ -36,6 +23,12 @@
    on from them.
 
 ## Other rules that a user would notice
+- A crash is any two failures of one plate, even if they differ. A kill from outside is a failure too,
+  as by the kernel when memory runs out, or by a shutdown that reaches a simulator over 50 ms before
+  the tuner.
+- The simulator's interface is the one in README.md: `ZONE=MM` arguments in, and `estimate` and `final`
+  lines out.
+- There's no setting to turn early stopping off.
 - Exiting with 0 without a `final` line is a failure. A simulator that can't be started at all ends
   the search with an error, and counts against no plate.
 - A line that lacks a positive, finite frequency for any one of the plan's tones is ignored, and so is

@@ -139,6 +139,18 @@ test "hopeless trials are cut short, apart from one in ten" with scenarios {
   })
 }
 
+test "a simulator that prints no estimates is never cut short" with scenarios {
+  with_tool(() => {
+    write_plan("4", `"jobs": 1, "max_trials": 8`)
+    for _ in 0..5 { Exec.register_once("sim", steady(102)) }
+    Exec.register("sim", Script {
+      steps: [:stdout("tap=150\n"), :sleep(5s), :stdout("final tap=150\n")],
+    })
+
+    expect run_command(tune_command).stdout.contains("8 finished, 0 cut short")
+  })
+}
+
 // It sits at 150 Hz for a second, and then jumps to its final frequency.
 fn slow_starter(hertz: Int) -> Script {
   sitting = steady(150, estimates: 10).steps[..20]
