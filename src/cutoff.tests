@@ -36,6 +36,15 @@ test "nothing is cut until five finished trials have given estimates" {
   expect cut_after(usual_trials()[..4] + [wandered([])], List.filled(9, 900)) is none
 }
 
+test "a plate that's off her steps is no rival, but its wander still counts" {
+  perfect = Finish { tones: tones_off_by(0), wander: [] }
+  off_steps = Trial { plate: [251, 300], outcome: :finished(perfect) }
+  expect cut_after(usual_trials() + [off_steps], List.filled(99, 30)) is none
+
+  jumped = Trial { ..wandered([200, 200, 200, 200, 200, 0]), plate: [251, 300] }
+  expect cut_after(usual_trials() + [jumped], [300, 300, 300, 300, 300, 0]) is none
+}
+
 test "a slow starter that's on its way is left alone" {
   path = List.filled_by(60, i => (900.0 * 0.9.powi(i)).to_int_clamped(0, 900))
   expect cut_after(usual_trials(), path) is none

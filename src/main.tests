@@ -196,6 +196,44 @@ test "a resumed search cuts trials short by what the earlier ones showed" with s
   })
 }
 
+// The same plan, from one thickness to another in these steps.
+fn write_steps(min_mm: Str, max_mm: Str, step_mm: Str) {
+  write_plan(max_mm, `"jobs": 1`)
+  usual = read_file("plan.json") else panic("it was just written")
+  write_file(
+    "plan.json",
+    usual
+      .replace(`"min_mm": 2`, `"min_mm": ` + min_mm)
+      .replace(`"step_mm": 0.1`, `"step_mm": ` + step_mm),
+  )
+}
+
+test "a plate is recommended only while it's on her steps" with scenarios {
+  with_tool(() => {
+    Exec.register("sim", steady(98))
+    Exec.register("sim", steady(100), ["top=3.07"])
+    write_steps("3.07", "3.07", "0.05")
+    expect run_command(tune_command).exit_code == 0
+
+    write_steps("3", "3.2", "0.25")
+    expect run_command("show plan.json out") == CommandResult {
+      exit_code: 1,
+      stdout: "No plate to recommend: no trial within the plan's thicknesses and on its steps has finished.\n\n"
+        + "Trials: 1 finished, 0 cut short, 0 killed at a limit, 0 failed.\nRepeatable crashes: 0.\n",
+    }
+
+    coarse = run_command(tune_command)
+    expect coarse.exit_code == 1 and coarse.stdout.contains("top    3.00 mm  3.00 to 3.20")
+    expect coarse.stdout.starts_with("Thickness map, from trial 2. It MISSES")
+    expect reports_in(coarse.stderr) == ["trial 2  top=3.00  35.0 cents off, the best so far"]
+
+    write_steps("3", "3.2", "0.01")
+    fine = run_command("show plan.json out")
+    expect fine.exit_code == 0 and fine.stdout.contains("top    3.07 mm  3.00 to 3.20")
+    expect fine.stdout.contains("Trials: 2 finished")
+  })
+}
+
 test "an interrupted search keeps what had ended, and goes on from there" with scenarios {
   with_tool(() => {
     write_plan("2.2")
