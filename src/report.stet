@@ -99,6 +99,8 @@ fn zone_rows(plan: Plan, plate: [Thickness]) -> List<List<Text>> {
 }
 
 fn carving_guide(plan: Plan, plate: [Thickness]) -> Text {
+  // However it was picked, she's never told to carve a plate that she can't.
+  proved require plan.allows(plate) and plan.is_on_steps(plate)
   claim result
     == format_drawing(drawing_cells(plan, plate))
       + unicode.format_table(zone_rows(plan, plate), [:left, :right, :right])

@@ -85,6 +85,7 @@ pub fn best(plan: Plan, trials: [Trial]) -> Best? {
   claim if result is some(chosen) {
     chosen.index < trials.size
       and plan.allows(trials[chosen.index].plate)
+      and plan.is_on_steps(trials[chosen.index].plate)
       and trials[chosen.index].outcome is :finished(finish)
       and finish.tones.size == plan.targets.size
       and chosen.miss == plan.miss(finish.tones)
@@ -93,6 +94,7 @@ pub fn best(plan: Plan, trials: [Trial]) -> Best? {
   claim every trial in trials {
     if trial.outcome is :finished(finish)
         and plan.allows(trial.plate)
+        and plan.is_on_steps(trial.plate)
         and finish.tones.size == plan.targets.size {
       result is some(chosen) and chosen.miss <= plan.miss(finish.tones)
     }
@@ -117,6 +119,7 @@ pub fn meets_targets(plan: Plan, trials: [Trial]) -> Bool {
   // A plate that's in tune is never passed over for one that isn't.
   claim every trial in trials {
     if plan.allows(trial.plate)
+        and plan.is_on_steps(trial.plate)
         and trial.outcome is :finished(finish)
         and plan.is_in_tune(finish.tones) {
       result
