@@ -5,13 +5,11 @@
   reading. The simulators go on with no limit enforced, and their time still counts. One that prints a
   lot has to wait for the tuner, and may then be killed as too slow. The alternative is to stop them
   and their clocks too.
-- **May the map have a plate that's between her steps?** If she changes `step_mm` or `min_mm` between
-  runs, no new trial is off the new steps. But an earlier plate that's still within her thicknesses
-  can be recommended, since it was simulated and rule 1 asks for the best one.
 
 ## Rules that must always hold
-1. The plate I'm told to carve was simulated to the end, is within my thicknesses, and is the best
-   such plate so far. The best is the one whose worst tone is nearest to its target, in cents.
+1. The plate I'm told to carve was simulated to the end, is within my thicknesses and on my steps,
+   and is the best such plate so far. The best is the one whose worst tone is nearest to its target,
+   in cents.
 2. Thicknesses are forbidden only near a crash that repeated. A trial that the tuner killed, or one
    that succeeded on retry, is never a crash.
 3. The simulator is never started on a plate that's forbidden or outside my thicknesses, or on one
@@ -52,6 +50,8 @@
 - Between runs, anything in the plan may change except the simulator's command and the names and
   order of the zones and tones. A plate that was killed may be tried again once its reason no longer
   holds, as when a limit is raised or a target is moved. The search then stops keeping away from it.
+- Trials that are off today's steps, or outside today's thicknesses, stay saved and counted, and their
+  crashes and their wander still apply. They can be the best again once the plan includes them.
 - The tuner can't tell that the simulator itself has been changed or mended. Use a new folder then.
 - A damaged trials.json is refused and left alone. Only one tuner can use a folder at a time.
 - map.txt is written when `tune` ends or is interrupted, so after a SIGKILL or an error it may be from

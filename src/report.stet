@@ -146,7 +146,8 @@ fn heading(plan: Plan, number: Int, tones: [Pitch]) -> Text {
   "Thickness map, from trial {number}. {verdict} the tolerance of {tolerance_text(plan)} cents.\n"
 }
 
-const no_plate = "No plate to recommend: no trial within the plan's thicknesses has finished.\n"
+const no_plate =
+  "No plate to recommend: no trial within the plan's thicknesses and on its steps has finished.\n"
 
 pub fn thickness_map(plan: Plan, history: [Trial]) -> Text {
   // The number, the verdict, the thicknesses and the tones are all those of the best trial.

@@ -73,7 +73,8 @@ pub fn outcome_of(
 // How far the trial's worst tone is from its target, if its plate could be recommended.
 fn Trial.miss(self, plan: Plan) -> Interval? {
   :finished(finish) = @outcome else return none
-  if not plan.allows(@plate) or finish.tones.size != plan.targets.size { return none }
+  if not plan.allows(@plate) or not plan.is_on_steps(@plate) { return none }
+  if finish.tones.size != plan.targets.size { return none }
   plan.miss(finish.tones)
 }
 
