@@ -234,6 +234,21 @@ test "a plate is recommended only while it's on her steps" with scenarios {
   })
 }
 
+test "map.txt is for today's plan, even if the tuner is killed before a trial ends" with scenarios {
+  with_tool(() => {
+    write_steps("2.5", "2.5", "0.1")
+    Exec.register_once("sim", steady(100))
+    expect run_command(tune_command).stdout.contains("top    2.50 mm")
+
+    write_steps("2.8", "4", "0.1")
+    Exec.register("sim", hanging())
+    tuner = start_command(tune_command)
+    scenarios.wait(1s)
+    tuner.signal(:kill)
+    expect read_file("out/map.txt") is some(map) and map.starts_with("No plate to recommend")
+  })
+}
+
 test "an interrupted search keeps what had ended, and goes on from there" with scenarios {
   with_tool(() => {
     write_plan("2.2")
@@ -339,6 +354,25 @@ test "a simulator that can't be started is no crash" with scenarios {
     }
 
     expect saved_trials() == 0
+  })
+}
+
+test "a plan or a folder that's refused leaves map.txt alone" with scenarios {
+  with_tool(() => {
+    write_plan("2")
+    Exec.register("sim", steady(100))
+    map = run_command(tune_command).stdout
+
+    write_steps("3", "4", "0.1")
+    usual = read_file("plan.json") else panic("it was just written")
+    (file, contents) = each(
+      ("plan.json", usual.replace(`"max_mm": 4`, `"max_mm": 1`)),
+      ("plan.json", usual.replace(`"sim"`, `"another"`)),
+      ("out/trials.json", "oops"),
+    )
+
+    write_file(file, contents)
+    expect run_command(tune_command).exit_code == 2 and read_file("out/map.txt") == map
   })
 }
 
