@@ -43,14 +43,16 @@ fn starts_of(calls: [List<Text>], plate: Str) -> Int {
 
 fn saved_trials() -> Int { (read_file("out/trials.json") else "").count(`"plate"`) }
 
-// The line that reports each saved trial.
-fn saved_reports() -> List<Text> {
+// What's said of the saved trials under today's plan, as of each of them.
+fn as_of_each_trial(describe: concurrent fn(Plan, [Trial]) -> Text) -> List<Text> {
   scenarios.main_host().run_function(() => {
     wanted = plan.parse(read_file("plan.json") else "") catch e { panic("{e.reason}") }
     history = results.load("out", wanted) catch _ { panic("the saved trials can't be read") }
-    List.filled_by(history.size, i => report.latest_trial(wanted, history[..i + 1]))
+    List.filled_by(history.size, i => describe(wanted, history[..i + 1]))
   })
 }
+
+fn saved_reports() -> List<Text> { as_of_each_trial(report.latest_trial) }
 
 fn reports_in(stderr: Str) -> List<Text> {
   stderr.lines().filter(line => line.starts_with("trial ")).map(line => "{line}")
@@ -325,6 +327,35 @@ test "whatever fails, no reported trial is lost, and the search can be completed
       "{3 - crashes - hangs.sum()} finished, 0 cut short, {hangs.sum()} killed at a limit, "
         + "{kills.sum()} failed.\nRepeatable crashes: {crashes}.\n"
     )
+  })
+}
+
+test "whatever fails, map.txt is whole, is for today's plan, and has each reported trial"
+    with scenarios {
+  with_tool(() => {
+    write_steps("2.5", "2.5", "0.1")
+    Exec.register("sim", steady(105, estimates: 1))
+    earlier_map = run_command(tune_command).stdout
+
+    write_steps("2.8", "2.9", "0.1")
+    reported = reports_in(simulate(() => run_command(tune_command)).stderr).size
+    scenarios.power_loss()
+    map = read_file("out/map.txt") else panic("there's always a map")
+    if Exec.calls.size == 1 and reported == 0 and map == earlier_map { return }
+    expect as_of_each_trial(report.thickness_map)[reported..].has(map)
+  })
+}
+
+test "map.txt is what `show` prints throughout a search, even in a new folder" with scenarios {
+  with_tool(() => {
+    write_plan("2.2", `"jobs": 1`)
+    Exec.register_once("sim", crashing())
+    Exec.register("sim", steady(105))
+    _ = start_command(tune_command)
+
+    // Each trial takes 400 ms.
+    scenarios.wait(200ms + 400ms * each(0..=4))
+    expect read_file("out/map.txt") == run_command("show plan.json out").stdout
   })
 }
 

@@ -49,6 +49,13 @@ pub fn run(plan: Plan, folder: Path, take history: List<Trial>) -> (Ending, List
 
   claim if succeeds and result.0 is :on_target { trials.meets_targets(plan, result.1) }
 
+  // An earlier plan's map is replaced before any simulator starts.
+  claim before Runs.start(_, _, _) {
+    any results.save_map(into, map) returned _ {
+      into == folder and map == report.thickness_map(plan, old history)
+    }
+  }
+
   // However it ends, whatever it has started is then killed.
   claim after Runs.start(_, _, _) returned _ { Runs.abandon(_) called }
 
@@ -157,6 +164,13 @@ fn Tuner.record(edit self, take trial: Trial) {
 
   claim before io.print_error(line) {
     any results.save(_, _, saved) returned _ { line == report.latest_trial(old @plan, saved) }
+  }
+
+  // By then it's in map.txt too, and it's never there before it has been saved.
+  claim before io.print_error(_) { results.save_map returned _ }
+  claim before results.save_map(folder, map) {
+    folder == old @folder
+      and any results.save(_, _, saved) returned _ { map == report.thickness_map(old @plan, saved) }
   }
 
   // The map is drawn from the history even after a failure, so that holds only what's been saved.
