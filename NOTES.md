@@ -7,9 +7,9 @@
   and their clocks too.
 
 ## Rules that must always hold
-1. The plate I'm told to carve was simulated to the end, is within my thicknesses and on my steps,
-   and is the best such plate so far. The best is the one whose worst tone is nearest to its target,
-   in cents.
+1. The plate I'm told to carve, on the screen or in map.txt, was simulated to the end, is within my
+   thicknesses and on my steps, and is the best such plate so far. The best is the one whose worst
+   tone is nearest to its target, in cents.
 2. Thicknesses are forbidden only near a crash that repeated. A trial that the tuner killed, or one
    that succeeded on retry, is never a crash.
 3. The simulator is never started on a plate that's forbidden or outside my thicknesses, or on one
@@ -54,6 +54,7 @@
   crashes and their wander still apply. They can be the best again once the plan includes them.
 - The tuner can't tell that the simulator itself has been changed or mended. Use a new folder then.
 - A damaged trials.json is refused and left alone. Only one tuner can use a folder at a time.
-- map.txt is written when `tune` ends or is interrupted, so after a SIGKILL or an error it may be from
-  an earlier run. `show` is always current.
+- `tune` writes map.txt for today's plan before it starts any simulator, and again before it reports
+  each trial. It's always a whole map, as `show` prints it. A refused plan or folder leaves it alone.
+  So does a write that fails, as on a full disk, and the search then ends with an error.
 - Thicknesses are from 0.01 to 1,000 mm, with at most two decimals.

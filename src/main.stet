@@ -70,9 +70,13 @@ fn tune(plan_file: Path, folder: Path) -> u8 {
     after tuner.run(_, _, _) returned _ { results.save_map returned _ }
   }
 
-  claim before results.save_map(_, map) {
-    any tuner.run(wanted, _, _) returned ended { map == report.thickness_map(wanted, ended.1) }
+  // Once the search has ended, the only map that's saved is the one that's printed.
+  claim after tuner.run(wanted, _, _) returned ended {
+    every results.save_map(_, map) returned _ { map == report.thickness_map(wanted, ended.1) }
   }
+
+  // A plan or a folder that's refused leaves the map alone.
+  claim before results.save_map(_, _) { results.load returned _ }
 
   claim before tuner.run(wanted, into, earlier) { last results.load(into, wanted) returned earlier }
 

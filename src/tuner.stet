@@ -49,7 +49,12 @@ pub fn run(plan: Plan, folder: Path, take history: List<Trial>) -> (Ending, List
 
   claim if succeeds and result.0 is :on_target { trials.meets_targets(plan, result.1) }
 
-  // An earlier plan's map is replaced before any simulator starts.
+  // Each map is for this plan and for saved trials, and there's one before any simulator starts.
+  claim before results.save_map(_, map) {
+    map == report.thickness_map(plan, old history)
+      or any results.save(_, _, saved) returned _ { map == report.thickness_map(plan, saved) }
+  }
+
   claim before Runs.start(_, _, _) {
     any results.save_map(into, map) returned _ {
       into == folder and map == report.thickness_map(plan, old history)
@@ -78,7 +83,9 @@ pub fn run(plan: Plan, folder: Path, take history: List<Trial>) -> (Ending, List
 
 fn Tuner.search(edit self) -> Ending {
   claim (old @history).is_prefix_of(@history)
+  claim @history == old @history or any results.save(_, _, saved) returned _ { saved == @history }
 
+  @save_map()
   while not @is_on_target {
     @start_trials()
     if @runs.count() == 0 {
@@ -111,6 +118,7 @@ fn is_interrupted() -> Bool { tasks.is_canceled() }
 // Returns false if it was interrupted first.
 fn Tuner.watch_until_one_ends(edit self) -> Bool {
   claim (old @history).is_prefix_of(@history)
+  claim @history == old @history or any results.save(_, _, saved) returned _ { saved == @history }
 
   // Nothing is recorded without a look for a signal since the simulators were last heard from.
   claim before Tuner.record(_, _) {
@@ -175,12 +183,17 @@ fn Tuner.record(edit self, take trial: Trial) {
 
   // The map is drawn from the history even after a failure, so that holds only what's been saved.
   claim @history == if results.save returned _ { old @history + [trial] } else { old @history }
-  claim succeeds == (results.save returned _)
+  claim succeeds == (results.save returned _ and results.save_map returned _)
 
   history = @history + [trial]
   as_cleanup(() => results.save(@folder, @plan, history))
-  io.print_error(report.latest_trial(@plan, history))
   @rule = cutoff.learn(@plan, history)
   @is_on_target = trials.meets_targets(@plan, history)
   @history = history
+  as_cleanup(() => @save_map())
+  io.print_error(report.latest_trial(@plan, @history))
+}
+
+fn Tuner.save_map(self) {
+  results.save_map(@folder, report.thickness_map(@plan, @history))
 }
