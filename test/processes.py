@@ -100,6 +100,23 @@ daemon()
 print("final tap=100")
 """), 0, "1 finished")
 
+
+def in_bash(script):
+    return f"os.execvp('bash', ['bash', '-c', {script!r}])"
+
+
+# Bash doesn't wait for tee, which may still have a lot to pass on.
+for lines in 0, 100_000:
+    wrapper = in_bash(f"exec > >(tee -a log); seq {lines}; echo final tap=150")
+    expect_end(start(f"logger{lines}", wrapper, jobs=2, max_trials=10), 1,
+               "10 finished, 0 cut short, 0 killed at a limit, 0 failed")
+
+expect_end(start("late", in_bash("""
+sleep 60 & echo $! >> pids
+(sleep 0.3; echo final tap=100) &
+exit 0
+""")), 0, "1 finished")
+
 expect_end(start("stuck", """
 daemon()
 os.kill(os.getpid(), signal.SIGSTOP)
