@@ -1,5 +1,6 @@
 #!/usr/bin/env python3
 """Runs the built program, $PROGRAM, against misbehaving simulators, with real processes."""
+import itertools
 import json
 import os
 import signal
@@ -82,6 +83,20 @@ def expect_end(tuner, exit_code, *texts):
     output, _ = tuner.communicate(timeout=50)
     assert tuner.returncode == exit_code and all(text in output for text in texts), output
     assert not survivors(), survivors()
+    return output
+
+
+def start_cases(name, cases, simulator, **settings):
+    "Runs all the cases at once, each as a plate of its own. The simulator finds its own in `case`."
+    zones = [{"name": "top", "min_mm": 1, "max_mm": len(cases)}]
+    choice = f"case = {cases!r}[int(float(sys.argv[1][4:])) - 1]\n"
+    settings |= {"zones": zones, "step_mm": 1, "jobs": len(cases), "max_trials": 2 * len(cases)}
+    return start(name, choice + simulator, **settings)
+
+
+def first_report(output, index):
+    "What was said of that case's first trial."
+    return output.partition(f"  top={index + 1}.00  ")[2].partition("\n")[0]
 
 
 # Through a pipe, these estimates would sit in Python's buffer until the time limit.
@@ -116,6 +131,63 @@ sleep 60 & echo $! >> pids
 (sleep 0.3; echo final tap=100) &
 exit 0
 """)), 0, "1 finished")
+
+# A helper prints the final line some time after the simulator has ended, and then stays.
+PLACES = "pass", "os.setpgid(0, 0)", "os.setsid()"
+ENDINGS = {
+    "sys.exit(0)": None,
+    "sys.exit(3)": "failed (exit code 3)",
+    "os.kill(os.getpid(), signal.SIGHUP)": "failed (SIGHUP)",
+    "time.sleep(100)": "killed at the time limit",
+}
+cases = list(itertools.product(PLACES, ENDINGS, [0, 0.3, 2.5]))
+output = expect_end(start_cases("helpers", cases, """
+place, ending, delay = case
+ended, alive = os.pipe()
+if os.fork() == 0:
+    note_pid()
+    exec(place)
+    os.close(alive)
+    os.read(ended, 1)
+    time.sleep(delay)
+    if delay and ending == "time.sleep(100)":
+        open("spared", "w").close()
+    print("final tap=102")
+    time.sleep(100)
+exec(ending)
+""", time_limit_seconds=5), 1)
+for index, (place, ending, delay) in enumerate(cases):
+    expected = ENDINGS[ending] or ("34.3 cents off" if delay < 1 else "failed (no final tones)")
+    assert first_report(output, index).startswith(expected), (place, ending, delay, output)
+assert not Path("spared").exists()
+
+# The helpers' second isn't the simulator's time, and its last estimates are no longer judged.
+expect_end(start("just_in_time", """
+time.sleep(2.1)
+daemon()
+print("final tap=100")
+""", time_limit_seconds=3), 0, "1 finished")
+
+expect_end(start("late_estimates", """
+if run >= 5 and os.fork():
+    sys.exit(0)
+time.sleep(0.3 if run >= 5 else 0)
+for _ in range(3):
+    print("estimate tap=" + ("102" if run < 5 else "150"))
+time.sleep(0.1 if run >= 5 else 0)
+print("final tap=102")
+""", max_trials=6), 1, "6 finished, 0 cut short")
+
+expect_end(start("late_hoarder", """
+daemon(200)
+print("final tap=100")
+""", memory_limit="50M"), 1, "killed at the memory limit")
+
+# There's no second for a trial that leaves nothing running, or that has failed.
+for name, simulator in ("prompt", "print('final tap=102')"), ("prompt_failure", "daemon(); sys.exit(3)"):
+    began = time.monotonic()
+    expect_end(start(name, simulator, max_trials=10, crash_radius_mm=0), 1, "trial 10 ")
+    assert time.monotonic() - began < 9
 
 expect_end(start("stuck", """
 daemon()
