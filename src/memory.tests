@@ -28,7 +28,7 @@ fn machine() -> FakeDisk {
 with Fs, Disk, Disks, FileInfo, FileControl = machine()
 
 fn is_over(pid: Int, kilobytes: Int) -> Bool {
-  ProcessTable.read().is_over_limit(pid, tuner, kilobytes * 1024)
+  is_over_limit(ProcessTable.read(), pid, tuner, kilobytes * 1024)
 }
 
 test "a trial is charged for its workers and orphans, and for shared pages once" {
@@ -48,7 +48,7 @@ test "a process that ends while it's being measured isn't charged" {
 test "a worker that ends just before its fair share is read isn't charged" {
   io.remove("/proc/13/smaps_rollup")
   io.save("/proc/13/status", "Name:\tsim\nState:\tZ (zombie)\n")
-  expect ProcessTable.read().fair_total([simulator, 13, 99]) == 60 * 1024
+  expect fair_total(ProcessTable.read(), [simulator, 13, 99]) == 60 * 1024
 }
 
 test "one high reading of the fair shares isn't enough for a kill" {
@@ -57,7 +57,7 @@ test "one high reading of the fair shares isn't enough for a kill" {
   // These answer for the three resident sizes, and then for the first fair share.
   for _ in 0..3 { Fs.read.answer_next(:ok(concat(["VmRSS: 100 kB"]))) }
   Fs.read.answer_next(:ok(concat(["Pss: 100 kB"])))
-  expect not table.is_over_limit(simulator, tuner, 150 * 1024)
+  expect not is_over_limit(table, simulator, tuner, 150 * 1024)
 }
 
 test "a simulator that has ended is over no limit, even if its number is in use again" {

@@ -4,8 +4,9 @@ import exec
 import tasks
 import unix
 import ./cutoff { Cutoff }
-import ./memory { ProcessTable }
+import ./memory
 import ./plan { Plan, Plate }
+import ./proc { ProcessTable }
 import ./search { Choice }
 import ./transcript { Transcript }
 import ./trials { Stop, Trial }
@@ -159,7 +160,7 @@ pub fn Runs.enforce_memory_limit(edit self, limit: Int) {
   table = ProcessTable.read()
   for plate, edit run in @by_plate {
     child = @processes.child(plate) else continue
-    if run.stop is none and table.is_over_limit(Exec.pid(child), Process.pid(), limit) {
+    if run.stop is none and memory.is_over_limit(table, Exec.pid(child), Process.pid(), limit) {
       run.stop = :too_large(limit)
       @processes.stop(plate)
     }
