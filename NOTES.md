@@ -1,6 +1,10 @@
 # Notes
 
 ## Open questions
+- **Does her simulator use /dev/tty?** Its standard output is a terminal, but not its controlling
+  terminal, since Linux would then hang up on its helpers as soon as it exited. So `| tee /dev/tty`
+  prints to her screen and not to the tuner, and `bash -i` stops the search. The alternative is one
+  more process for each trial, to hold a controlling terminal until the helpers are done.
 - **Should Ctrl-Z pause the trials?** Here it stops only the tuner, as does a report that nobody is
   reading. The simulators go on with no limit enforced, and their time still counts. One that prints a
   lot has to wait for the tuner, and may then be killed as too slow. The alternative is to stop them
@@ -29,6 +33,12 @@
 - There's no setting to turn early stopping off.
 - Exiting with 0 without a `final` line is a failure. A simulator that can't be started at all ends
   the search with an error, and counts against no plate.
+- A simulator's helpers get a second after it exits with 0, and no trial waits for it unless something
+  is still running. Any other exit is a failure, whatever they print, and a trial that the tuner kills
+  gets no such second. An exit that leaves helpers running can take 0.1 s to be noticed.
+- In that second a trial can't be cut short or break its time limit, but its memory limit still holds.
+- A simulator's /dev/tty is the tuner's, as if she had run it in the background. What it writes there
+  isn't its output, and if it stops to read there, the search ends with an error.
 - A line that lacks a positive, finite frequency for any one of the plan's tones is ignored, and so is
   one of over 1 MiB. Standard error is read only to explain a failure.
 - Colors, titles, other control codes and whatever is backed over with a backspace are left out of a

@@ -1,6 +1,21 @@
 // These tests run the real main on a simulated machine.
 import exec { Script, ScriptStep }
 import server/scenarios { CommandResult, read_file, run_command, start_command, write_file }
+import ./pty { Pty, Ptys }
+
+// The simulated machine can't open a terminal by itself.
+type Pipes {}
+
+Pipes is Ptys {
+  fn open(self) -> Ptys.open {
+    match Exec.pipe() {
+      :ok(reader, writer) => :ok(Pty { reader, writer })
+      :failed(cause) => :failed(cause)
+    }
+  }
+}
+
+with Ptys = Pipes {}
 
 const tune_command = "tune plan.json out"
 
@@ -385,6 +400,17 @@ test "a simulator that can't be started is no crash" with scenarios {
     }
 
     expect saved_trials() == 0
+  })
+}
+
+test "running out of terminals is no crash" with scenarios {
+  with_tool(() => {
+    write_plan("2.2")
+    Ptys.open.answer_next(:failed(:denied))
+    result = run_command(tune_command)
+    expect result.exit_code == 2
+      and result.stderr.starts_with("platetune: can't run the simulator: ")
+    expect Exec.calls.is_empty() and saved_trials() == 0
   })
 }
 

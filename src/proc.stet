@@ -30,14 +30,27 @@ pub fn threads_of(pid: Int) -> List<Int> {
 }
 
 table StatField | words_after_name: Int {
+  state         | 0
   parent        | 1
   page_faults   | 7
+  thread_count  | 17
+  wait_status   | 49
 }
 
 // The line is "PID (NAME) STATE PARENT …", and the name may hold spaces and parentheses.
-fn field_in(stat: [u8], field: StatField) -> Int? {
+fn word_in(stat: [u8], field: StatField) -> [u8]? {
   (_, fields) = stat.cut_last(')')
-  (try (try fields).words().get(field.words_after_name)).to_int()
+  (try fields).words().get(field.words_after_name)
+}
+
+fn field_in(stat: [u8], field: StatField) -> Int? { (try word_in(stat, field)).to_int() }
+
+// Returns a zombie's wait status, which is 0 if it exited with 0 or if the kernel won't say. One
+// that has other threads has only lost its main thread, and is still running.
+pub fn zombie_status(pid: Int) -> Int? {
+  stat = try read_entry(pid, "stat")
+  if word_in(stat, :state) != "Z" or field_in(stat, :thread_count) != 1 { return none }
+  field_in(stat, :wait_status)
 }
 
 pub fn ProcessTable.read() -> ProcessTable {

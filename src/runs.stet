@@ -7,6 +7,7 @@ import ./cutoff { Cutoff }
 import ./memory
 import ./plan { Plan, Plate }
 import ./proc { ProcessTable }
+import ./pty { Pty, Ptys }
 import ./search { Choice }
 import ./transcript { Transcript }
 import ./trials { Stop, Trial }
@@ -14,19 +15,39 @@ import ./trials { Stop, Trial }
 // This is no fault of any plate's, so it ends the search and nothing is recorded.
 pub data CannotRun { reason: Text }
 
-const memory_check_interval = 100ms
+// How often the simulators' memory is measured, and they're looked at to see if they've exited.
+const check_interval = 100ms
 
-// `stop` is set before the tuner kills the run, so that its death isn't taken for a crash.
-type Run { choice: Choice, transcript: Transcript, stop: Stop? = none }
+// How long a simulator's helpers may go on printing once it has exited with 0.
+const helper_time = 1s
+
+// Only so much is read from one run at a time, so that a flood doesn't hold up the others.
+const max_turn_bytes = 64 << 10
+
+// This is more than a terminal holds. A process that couldn't be killed may never stop printing.
+const max_backlog_bytes = 1 << 20
+
+// A run lasts until all of its processes are gone.
+// - `stop` is set before the tuner kills the run, so that its death isn't taken for a crash.
+// - `has_exited` says that the simulator itself has been seen to end.
+// - `deadline` is when its time is up, or else its helpers'. It's none once they're being killed.
+type Run {
+  choice: Choice,
+  terminal: Pty,
+  transcript: Transcript,
+  stop: Stop? = none,
+  has_exited: Bool = false,
+  deadline: MonotonicTime?,
+}
 
 pub type Runs {
   processes: Children<Plate>,
   by_plate: Map<Plate, Run> = Map(),
-  next_memory_check: MonotonicTime,
+  next_check: MonotonicTime,
 }
 
 pub fn Runs.new() -> Runs {
-  Runs { processes: Children<Plate>.new(max_queued_bytes: 0), next_memory_check: Clock.monotonic() }
+  Runs { processes: Children<Plate>.new(max_queued_bytes: 0), next_check: Clock.monotonic() }
 }
 
 pub fn Runs.plates(self) -> List<Plate> { @by_plate.keys() }
@@ -35,7 +56,7 @@ pub fn Runs.count(self) -> Size { @by_plate.size }
 
 pub fn Runs.start(edit self, plan: Plan, choice: Choice) {
   // It runs her simulator once, on the chosen plate, and in a tree that can be killed whole.
-  claim exec.start.calls.size == 1
+  claim exec.start.calls.size == if succeeds { 1 } else { 0 }
   claim before exec.start(command, _) {
     command
       == exec.any_program(plan.simulator[0], plan.simulator[1..] + plan.arguments(choice.plate))
@@ -44,41 +65,62 @@ pub fn Runs.start(edit self, plan: Plan, choice: Choice) {
   claim before exec.start(_, options) { options.group is :tree(_) }
 
   // Its outcome will go down under that plate, and it can be cut short only if the choice allows.
-  claim @by_plate.get(choice.plate) is some(run) and run.choice == choice and run.stop is none
+  claim if succeeds {
+    @by_plate.get(choice.plate) is some(run) and run.choice == choice and run.stop is none
+  }
+
+  terminal = match Ptys.open() {
+    :ok(opened) => opened
+    :failed(cause) => fail CannotRun { reason: "{cause}" }
+  }
 
   options = exec.Start {
-    // C's stdio holds back output to a pipe, but sends each line to a terminal at once. It's wide
-    // so that nothing wraps its lines to fit.
-    output: :terminal,
-    rows: 24,
-    columns: 4096,
+    output: :conn(terminal.writer.id()),
     // Errors come separately, so that they can't land in the middle of an estimate.
     error: :pipe,
-    // When the simulator ends, or the tuner does, all of its descendants are killed, even those
-    // that have left its process group.
-    group: :tree(0s),
+    // When the tuner kills the simulator's group, or ends, all of its descendants are killed, even
+    // those that have left the group. The tuner times the helpers itself.
+    group: :tree(forever),
     // Crashes are routine here, and their core dumps would fill the disk.
     limits: [exec.ResourceLimit { resource: :core, soft: 0, hard: 0 }],
   }
 
   command = exec.any_program(plan.simulator[0], plan.simulator[1..] + plan.arguments(choice.plate))
   started = exec.start(command, options)
-  if not @processes.add(choice.plate, started, plan.time_limit, exec.StopOptions {
-    signal: :kill,
-  }) {
+
+  // Once a tree is gone, whatever still holds its error stream is no part of the trial.
+  stop = exec.StopOptions { signal: :kill, read_after: 200ms }
+  if not @processes.add(choice.plate, started, forever, stop) {
     panic("a plate that's running is never chosen")
   }
 
-  @by_plate[choice.plate] = Run { choice, transcript: Transcript.new(plan.tone_names) }
+  transcript = Transcript.new(plan.tone_names)
+  deadline = Clock.monotonic() + plan.time_limit
+  @by_plate[choice.plate] = Run { choice, terminal, transcript, deadline }
 }
 
-// Waits until some simulator has written or ended, it's time to check their memory, or the task is
-// canceled.
+// Waits until some simulator has written or ended, it's time to check their limits, or the task is
+// canceled. Then takes in what they have printed.
 pub fn Runs.wait(edit self) {
-  tasks.limit_waits(@next_memory_check - Clock.monotonic(), () => @processes.wait())
+  var until = @next_check, terminals = List<exec.Awaited>()
+  for _, run in @by_plate {
+    if run.deadline is some(deadline) { until = min(until, deadline) }
+    terminals.push(:readable(run.terminal.reader.id()))
+  }
+
+  _ = tasks.limit_waits(until - Clock.monotonic(), () => {
+    tasks.race(
+      () => @processes.wait(),
+      () => {
+        if Exec.wait_for_any(terminals) is :unknown { _ = tasks.sleep(1ms) }
+      },
+    )
+  })
+
+  for _, edit run in @by_plate { run.transcript.add_output(run.terminal.read(max_turn_bytes)) }
 }
 
-// Takes in what the simulators have written, and returns the next trial that has ended.
+// Takes in the simulators' errors, and returns the next trial that has ended.
 pub fn Runs.next_ended(edit self, plan: Plan) -> Trial? {
   // A trial is judged by how a simulator really ended.
   claim before Run.into_trial(_, _, status) {
@@ -93,9 +135,8 @@ pub fn Runs.next_ended(edit self, plan: Plan) -> Trial? {
 
   while @processes.next() is some(event) {
     match event {
-      :output(plate, bytes) => @by_plate[plate].transcript.add_output(bytes)
       :error(plate, bytes) => @by_plate[plate].transcript.add_errors(bytes)
-      :writable(_) => panic("a simulator has no input")
+      :output(_, _) | :writable(_) => panic("a simulator's only pipe is for its errors")
       :exited(plate, result) => {
         run = @by_plate.swap_remove(plate) else panic("every process has a run")
         return run.into_trial(plan, result.status)
@@ -119,6 +160,7 @@ fn Run.into_trial(take self, plan: Plan, status: exec.ExitStatus) -> Trial {
   }
 
   var said = take @transcript
+  said.add_output(@terminal.read(max_backlog_bytes))
   said.close()
   stop = if @stop is none and status is :timed_out { Stop.too_slow(plan.time_limit) } else { @stop }
   outcome = trials.outcome_of(stop, status, said.finish(), said.last_line())
@@ -146,27 +188,64 @@ pub fn Runs.cut_hopeless_short(edit self, plan: Plan, rule: Cutoff) {
   }
 
   for plate, edit run in @by_plate {
-    if run.stop is not none or not run.choice.may_be_cut_short { continue }
+    if run.stop is not none or run.has_exited or not run.choice.may_be_cut_short { continue }
     if run.transcript.forecast() is some(forecast) and rule.is_hopeless(plan, forecast) {
+      run.look_for_exit(@processes.child(plate) else continue)
+      if run.has_exited { continue }
       run.stop = :hopeless(forecast)
+      run.deadline = none
       @processes.stop(plate)
     }
   }
 }
 
-// Does nothing until the next check is due.
-pub fn Runs.enforce_memory_limit(edit self, limit: Int) {
-  if Clock.monotonic() < @next_memory_check { return }
+// Its tree's watcher leaves a simulator as a zombie for as long as any of its helpers are running.
+fn Run.look_for_exit(edit self, child: exec.ChildId) {
+  if @has_exited or @deadline is none { return }
+  status = proc.zombie_status(Exec.pid(child)) else return
+  @has_exited = true
+  @deadline = Clock.monotonic() + if status == 0 { helper_time } else { 0s }
+}
+
+fn Run.is_late(self) -> Bool {
+  @deadline is some(deadline) and Clock.monotonic() >= deadline
+}
+
+pub fn Runs.enforce_limits(edit self, plan: Plan) {
+  is_check_due = Clock.monotonic() >= @next_check
+  for plate, edit run in @by_plate {
+    if not is_check_due and not run.is_late() { continue }
+    child = @processes.child(plate) else continue
+    run.look_for_exit(child)
+    if not run.is_late() { continue }
+
+    // Killing the helpers leaves the simulator's own exit status as the run's.
+    if run.has_exited {
+      _ = Exec.signal(child, :kill, group: true)
+    } else {
+      @processes.set_time_limit(plate, 0s)
+    }
+
+    run.deadline = none
+  }
+
+  if is_check_due {
+    @enforce_memory_limit(plan.memory_limit)
+    @next_check = Clock.monotonic() + check_interval
+  }
+}
+
+fn Runs.enforce_memory_limit(edit self, limit: Int) {
   table = ProcessTable.read()
   for plate, edit run in @by_plate {
     child = @processes.child(plate) else continue
-    if run.stop is none and memory.is_over_limit(table, Exec.pid(child), Process.pid(), limit) {
+    if run.deadline is not none
+        and memory.is_over_limit(table, Exec.pid(child), Process.pid(), limit) {
       run.stop = :too_large(limit)
+      run.deadline = none
       @processes.stop(plate)
     }
   }
-
-  @next_memory_check = Clock.monotonic() + memory_check_interval
 }
 
 // Kills whatever is still running, and waits until it's gone. Those trials are forgotten.

@@ -149,7 +149,7 @@ fn Tuner.watch_until_one_ends(edit self) -> Bool {
 
     if is_interrupted() { return false }
     @cut_hopeless_short()
-    @runs.enforce_memory_limit(@plan.memory_limit)
+    @runs.enforce_limits(@plan)
   }
 
   true

@@ -110,6 +110,11 @@ if run >= 5:
 print("final tap=102")
 """, max_trials=7), 1, "5 finished, 2 cut short, 0 killed at a limit, 0 failed")
 
+expect_end(start("terminal", """
+assert os.get_terminal_size() == (4096, 24) and os.get_blocking(1) and sys.stdin.read() == ""
+print("final tap=100", end="")
+"""), 0, "1 finished")
+
 expect_end(start("leftovers", """
 daemon()
 print("final tap=100")
