@@ -1,103 +1,11 @@
 #!/usr/bin/env python3
 """Runs the built program, $PROGRAM, against misbehaving simulators, with real processes."""
-import itertools
-import json
 import os
 import signal
-import subprocess
-import sys
 import time
 from pathlib import Path
 
-PROGRAM = os.environ["PROGRAM"]
-TOP = Path.cwd()
-
-# The tuner leaves a signal ignored if it's started that way, as under nohup or in the background.
-for kind in signal.SIGINT, signal.SIGHUP:
-    signal.signal(kind, signal.SIG_DFL)
-
-# Each simulator begins with this. None of them flushes its output.
-PRELUDE = """
-import os, signal, sys, time
-run = len(open("runs").read())
-with open("runs", "a") as file: file.write("x")
-
-def note_pid():
-    with open("pids", "a") as file: file.write(f"{os.getpid()}\\n")
-
-def daemon(megabytes=0):
-    "Leaves an orphan in a session of its own, which ignores SIGTERM."
-    if os.fork() == 0:
-        os.setsid()
-        if os.fork() == 0:
-            signal.signal(signal.SIGTERM, signal.SIG_IGN)
-            note_pid()
-            hoard = b"x" * (megabytes << 20)
-            time.sleep(100)
-        os._exit(0)
-    os.wait()
-
-note_pid()
-"""
-
-
-def start(name, simulator, **settings):
-    os.makedirs(TOP / name, exist_ok=True)
-    os.chdir(TOP / name)
-    Path("runs").touch()
-    Path("pids").touch()
-    Path("sim.py").write_text(PRELUDE + simulator)
-    plan = {
-        "simulator": [sys.executable, "-E", "sim.py"],
-        "tones": [{"name": "tap", "hz": 100}],
-        "zones": [{"name": "top", "min_mm": 2, "max_mm": 4}],
-        "jobs": 1,
-        "max_trials": 1,
-        "time_limit_seconds": 40,
-    }
-    Path("plan.json").write_text(json.dumps(plan | settings))
-    command = [PROGRAM, "tune", "plan.json", "out"]
-    return subprocess.Popen(command, stdout=subprocess.PIPE, stderr=subprocess.STDOUT, text=True)
-
-
-def pids():
-    return Path("pids").read_text().split()
-
-
-def survivors():
-    return [pid for pid in pids() if Path("/proc", pid).exists()]
-
-
-def state_of(pid):
-    return Path(f"/proc/{pid}/stat").read_text().rpartition(")")[2].split()[0]
-
-
-def wait_for(condition):
-    deadline = time.monotonic() + 30
-    while not condition():
-        assert time.monotonic() < deadline, "it never happened"
-        time.sleep(0.02)
-
-
-def expect_end(tuner, exit_code, *texts):
-    output, _ = tuner.communicate(timeout=50)
-    assert tuner.returncode == exit_code and all(text in output for text in texts), output
-    assert not survivors(), survivors()
-    return output
-
-
-def start_cases(name, cases, simulator, **settings):
-    "Runs all the cases at once, each as a plate of its own. The simulator finds its own in `case`."
-    zones = [{"name": "top", "min_mm": 1, "max_mm": len(cases)}]
-    choice = f"case = {cases!r}[int(float(sys.argv[1][4:])) - 1]\n"
-    settings |= {"zones": zones, "step_mm": 1, "jobs": len(cases), "max_trials": 2 * len(cases)}
-    return start(name, choice + simulator, **settings)
-
-
-def first_report(output, index):
-    "What was said of that case's first trial."
-    return output.partition(f"  top={index + 1}.00  ")[2].partition("\n")[0]
-
+from harness import expect_end, pids, start, state_of, survivors, wait_for
 
 # Through a pipe, these estimates would sit in Python's buffer until the time limit.
 expect_end(start("hopeless", """
@@ -119,80 +27,6 @@ expect_end(start("leftovers", """
 daemon()
 print("final tap=100")
 """), 0, "1 finished")
-
-
-def in_bash(script):
-    return f"os.execvp('bash', ['bash', '-c', {script!r}])"
-
-
-# Bash doesn't wait for tee, which may still have a lot to pass on.
-for lines in 0, 100_000:
-    wrapper = in_bash(f"exec > >(tee -a log); seq {lines}; echo final tap=150")
-    expect_end(start(f"logger{lines}", wrapper, jobs=2, max_trials=10), 1,
-               "10 finished, 0 cut short, 0 killed at a limit, 0 failed")
-
-expect_end(start("late", in_bash("""
-sleep 60 & echo $! >> pids
-(sleep 0.3; echo final tap=100) &
-exit 0
-""")), 0, "1 finished")
-
-# A helper prints the final line some time after the simulator has ended, and then stays.
-PLACES = "pass", "os.setpgid(0, 0)", "os.setsid()"
-ENDINGS = {
-    "sys.exit(0)": None,
-    "sys.exit(3)": "failed (exit code 3)",
-    "os.kill(os.getpid(), signal.SIGHUP)": "failed (SIGHUP)",
-    "time.sleep(100)": "killed at the time limit",
-}
-cases = list(itertools.product(PLACES, ENDINGS, [0, 0.3, 2.5]))
-output = expect_end(start_cases("helpers", cases, """
-place, ending, delay = case
-ended, alive = os.pipe()
-if os.fork() == 0:
-    note_pid()
-    exec(place)
-    os.close(alive)
-    os.read(ended, 1)
-    time.sleep(delay)
-    if delay and ending == "time.sleep(100)":
-        open("spared", "w").close()
-    print("final tap=102")
-    time.sleep(100)
-exec(ending)
-""", time_limit_seconds=5), 1)
-for index, (place, ending, delay) in enumerate(cases):
-    expected = ENDINGS[ending] or ("34.3 cents off" if delay < 1 else "failed (no final tones)")
-    assert first_report(output, index).startswith(expected), (place, ending, delay, output)
-assert not Path("spared").exists()
-
-# The helpers' second isn't the simulator's time, and its last estimates are no longer judged.
-expect_end(start("just_in_time", """
-time.sleep(2.1)
-daemon()
-print("final tap=100")
-""", time_limit_seconds=3), 0, "1 finished")
-
-expect_end(start("late_estimates", """
-if run >= 5 and os.fork():
-    sys.exit(0)
-time.sleep(0.3 if run >= 5 else 0)
-for _ in range(3):
-    print("estimate tap=" + ("102" if run < 5 else "150"))
-time.sleep(0.1 if run >= 5 else 0)
-print("final tap=102")
-""", max_trials=6), 1, "6 finished, 0 cut short")
-
-expect_end(start("late_hoarder", """
-daemon(200)
-print("final tap=100")
-""", memory_limit="50M"), 1, "killed at the memory limit")
-
-# There's no second for a trial that leaves nothing running, or that has failed.
-for name, simulator in ("prompt", "print('final tap=102')"), ("prompt_failure", "daemon(); sys.exit(3)"):
-    began = time.monotonic()
-    expect_end(start(name, simulator, max_trials=10, crash_radius_mm=0), 1, "trial 10 ")
-    assert time.monotonic() - began < 9
 
 expect_end(start("stuck", """
 daemon()

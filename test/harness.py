@@ -1,0 +1,101 @@
+"""Runs the built program, $PROGRAM, on simulators that the other scripts write."""
+import json
+import os
+import signal
+import subprocess
+import sys
+import time
+from pathlib import Path
+
+PROGRAM = os.environ["PROGRAM"]
+TOP = Path.cwd()
+
+# The tuner leaves a signal ignored if it's started that way, as under nohup or in the background.
+for kind in signal.SIGINT, signal.SIGHUP:
+    signal.signal(kind, signal.SIG_DFL)
+
+# Each simulator begins with this. None of them flushes its output.
+PRELUDE = """
+import os, signal, sys, time
+run = len(open("runs").read())
+with open("runs", "a") as file: file.write("x")
+
+def note_pid():
+    with open("pids", "a") as file: file.write(f"{os.getpid()}\\n")
+
+def daemon(megabytes=0):
+    "Leaves an orphan in a session of its own, which ignores SIGTERM."
+    if os.fork() == 0:
+        os.setsid()
+        if os.fork() == 0:
+            signal.signal(signal.SIGTERM, signal.SIG_IGN)
+            note_pid()
+            hoard = b"x" * (megabytes << 20)
+            time.sleep(100)
+        os._exit(0)
+    os.wait()
+
+note_pid()
+"""
+
+
+def start(name, simulator, **settings):
+    os.makedirs(TOP / name, exist_ok=True)
+    os.chdir(TOP / name)
+    Path("runs").touch()
+    Path("pids").touch()
+    Path("sim.py").write_text(PRELUDE + simulator)
+    plan = {
+        "simulator": [sys.executable, "-E", "sim.py"],
+        "tones": [{"name": "tap", "hz": 100}],
+        "zones": [{"name": "top", "min_mm": 2, "max_mm": 4}],
+        "jobs": 1,
+        "max_trials": 1,
+        "time_limit_seconds": 40,
+    }
+    Path("plan.json").write_text(json.dumps(plan | settings))
+    command = [PROGRAM, "tune", "plan.json", "out"]
+    return subprocess.Popen(command, stdout=subprocess.PIPE, stderr=subprocess.STDOUT, text=True)
+
+
+def pids():
+    return Path("pids").read_text().split()
+
+
+def survivors():
+    return [pid for pid in pids() if Path("/proc", pid).exists()]
+
+
+def state_of(pid):
+    return Path(f"/proc/{pid}/stat").read_text().rpartition(")")[2].split()[0]
+
+
+def wait_for(condition):
+    deadline = time.monotonic() + 30
+    while not condition():
+        assert time.monotonic() < deadline, "it never happened"
+        time.sleep(0.02)
+
+
+def expect_end(tuner, exit_code, *texts):
+    output, _ = tuner.communicate(timeout=50)
+    assert tuner.returncode == exit_code and all(text in output for text in texts), output
+    assert not survivors(), survivors()
+    return output
+
+
+def start_cases(name, cases, simulator, **settings):
+    "Runs all the cases at once, each as a plate of its own. The simulator finds its own in `case`."
+    zones = [{"name": "top", "min_mm": 1, "max_mm": len(cases)}]
+    choice = f"case = {cases!r}[int(float(sys.argv[1][4:])) - 1]\n"
+    settings |= {"zones": zones, "step_mm": 1, "jobs": len(cases), "max_trials": 2 * len(cases)}
+    return start(name, choice + simulator, **settings)
+
+
+def first_report(output, index):
+    "What was said of that case's first trial."
+    return output.partition(f"  top={index + 1}.00  ")[2].partition("\n")[0]
+
+
+def in_bash(script):
+    return f"os.execvp('bash', ['bash', '-c', {script!r}])"
