@@ -11,7 +11,7 @@ PROGRAM = os.environ["PROGRAM"]
 TOP = Path.cwd()
 
 # The tuner leaves a signal ignored if it's started that way, as under nohup or in the background.
-for kind in signal.SIGINT, signal.SIGHUP:
+for kind in signal.SIGINT, signal.SIGHUP, signal.SIGTSTP:
     signal.signal(kind, signal.SIG_DFL)
 
 # Each simulator begins with this. None of them flushes its output.
@@ -55,7 +55,10 @@ def start(name, simulator, **settings):
     }
     Path("plan.json").write_text(json.dumps(plan | settings))
     command = [PROGRAM, "tune", "plan.json", "out"]
-    return subprocess.Popen(command, stdout=subprocess.PIPE, stderr=subprocess.STDOUT, text=True)
+
+    # As in a shell, it's a job with a group of its own.
+    return subprocess.Popen(
+        command, stdout=subprocess.PIPE, stderr=subprocess.STDOUT, text=True, preexec_fn=os.setpgrp)
 
 
 def pids():
