@@ -1,5 +1,6 @@
 // These tests run the real main on a simulated machine.
 import exec { Script, ScriptStep }
+import sim
 import server/scenarios { CommandResult, read_file, run_command, start_command, write_file }
 import ./pty { Pty, Ptys }
 
@@ -285,6 +286,37 @@ test "an interrupted search keeps what had ended, and goes on from there" with s
     expect run_command(tune_command).stdout
       .contains("3 finished, 0 cut short, 0 killed at a limit, 0 failed")
     expect starts_of(Exec.calls, "top=2.00") == 1 and starts_of(Exec.calls, "top=2.10") == 2
+  })
+}
+
+// How long the tuner runs before a Ctrl-Z, and how long it's then left.
+type RunMs = Int where 1 <= it <= 2000
+type PauseMs = Int where 1 <= it <= 30_000
+type Pauses = List<(RunMs, PauseMs)> where it.size <= 4
+
+test "however it's paused, a trial gets all of its time and no more" (pauses: Pauses)
+    with scenarios {
+  // It measures the limit to a few milliseconds, so tasks mustn't be resumed late.
+  sim.set_max_delay(0ms)
+  with_tool(() => {
+    write_plan("2.1")
+    Exec.register("sim", hanging())
+    tuner = start_command(tune_command)
+    while Exec.calls.size < 2 { scenarios.wait(1ms) }
+    var left = 10s
+    for (run_ms, pause_ms) in pauses {
+      scenarios.wait(Duration.from_ms(run_ms))
+      left -= Duration.from_ms(run_ms)
+      tuner.signal(:tstp)
+      scenarios.wait(Duration.from_ms(pause_ms))
+      tuner.signal(:cont)
+    }
+
+    scenarios.wait(left - 5ms)
+    expect Exec.signals.is_empty()
+    scenarios.wait(10ms)
+    expect Exec.signals.has(:kill)
+    expect tuner.wait_for_exit(1s) == 1 and tuner.stdout().contains("2 killed at a limit")
   })
 }
 

@@ -1,14 +1,31 @@
 #!/usr/bin/env python3
 """Tries Ctrl-Z, with real processes."""
+import os
 import signal
 import time
+from contextlib import suppress
+from pathlib import Path
 
-from harness import expect_end, pids, start, state_of, wait_for
+from harness import expect_end, in_bash, pids, start, start_cases, state_of, survivors, wait_for
 
 
 def pause(tuner):
     tuner.send_signal(signal.SIGTSTP)
     wait_for(lambda: state_of(tuner.pid) == "T")
+
+
+def thread_states():
+    "Of all the processes in the current trials' folder, apart from this script and the watchers."
+    states = set()
+    for pid in filter(str.isdigit, os.listdir("/proc")):
+        with suppress(OSError):
+            if int(pid) == os.getpid() or b"stet-exec" in Path(f"/proc/{pid}/cmdline").read_bytes():
+                continue
+            for thread in os.listdir(f"/proc/{pid}/task"):
+                with suppress(OSError):
+                    if os.path.samefile(f"/proc/{thread}/cwd", "."):
+                        states.add(state_of(thread))
+    return states
 
 
 # It prints more than a terminal holds, so it can't end while the tuner is away.
@@ -22,3 +39,115 @@ pause(tuner)
 time.sleep(4)
 tuner.send_signal(signal.SIGCONT)
 expect_end(tuner, 0, "1 finished, 0 cut short, 0 killed at a limit, 0 failed")
+
+# Each of these goes on until the file `go` is there, and needs all of its processes to finish.
+SHAPES = [
+    "work()",
+    "in_child(work)",
+    "in_child(lambda: (os.setpgid(0, 0), work()))",
+    "in_child(lambda: (os.setsid(), in_child(work)))",
+    "in_orphan(work)",
+    "in_orphan(lambda: (os.setsid(), work()))",
+    "threading.Thread(target=lambda: (work(), os._exit(0))).start(); ctypes.CDLL(None).pthread_exit(None)",
+    # These start new processes all the time.
+    "work(lambda: in_child(os.setsid))",
+    "work(lambda: in_orphan(lambda: (os.setsid(), time.sleep(0.005))))",
+    "work(lambda: os.system('true'))",
+    # With job control, bash takes a child that has stopped for one that has failed.
+    in_bash("set -em; echo >> ready; sh -c 'until [ -e go ]; do sleep 0.02; done'; echo final tap=102"),
+]
+tuner = start_cases("shapes", SHAPES, """
+import ctypes, threading
+def work(step=lambda: None):
+    with open("ready", "a") as file: file.write("\\n")
+    while not os.path.exists("go"):
+        step()
+        time.sleep(0.002)
+    print("final tap=102")
+
+def in_child(job):
+    if os.fork() == 0:
+        job()
+        os._exit(0)
+    assert os.wait()[1] == 0
+
+def in_orphan(job):
+    ended, alive = os.pipe()
+    in_child(lambda: os.fork() or job())
+    os.close(alive)
+    os.read(ended, 1)
+    os.close(ended)
+
+exec(case)
+""")
+wait_for(lambda: Path("ready").exists() and len(Path("ready").read_text()) == len(SHAPES))
+for _ in range(20):
+    pause(tuner)
+
+    # A process that has ended waits for its parent, and one in vfork waits for its child.
+    wait_for(lambda: thread_states() <= {"T", "Z", "D"})
+    tuner.send_signal(signal.SIGCONT)
+    wait_for(lambda: "T" not in thread_states())
+Path("go").touch()
+expect_end(tuner, 1, f"{len(SHAPES)} finished, 0 cut short, 0 killed at a limit, 0 failed")
+
+# The helpers' second is paused too.
+tuner = start("helper", """
+if os.fork() == 0:
+    note_pid()
+    while not os.path.exists("go"):
+        time.sleep(0.01)
+    print("final tap=100")
+""")
+wait_for(lambda: len(pids()) == 2 and state_of(pids()[0]) == "Z")
+time.sleep(0.15)
+pause(tuner)
+time.sleep(1.5)
+tuner.send_signal(signal.SIGCONT)
+time.sleep(0.1)
+Path("go").touch()
+expect_end(tuner, 0, "1 finished")
+
+# Nothing is left paused, even if the simulator has exited. A shell's `kill` also sends SIGCONT.
+for kind in signal.SIGKILL, signal.SIGTERM, signal.SIGHUP:
+    for index, ending in enumerate(["time.sleep(100)", "sys.exit(0)"]):
+        tuner = start(f"{kind.name}{index}", f"daemon(); {ending}")
+        wait_for(lambda: len(pids()) == 2)
+        pause(tuner)
+        tuner.send_signal(kind)
+        tuner.send_signal(signal.SIGCONT)
+        wait_for(lambda: not survivors())
+        expect_end(tuner, -kind)
+
+# However soon she changes her mind, it goes on.
+tuner = start("hasty", """
+while not os.path.exists("go"):
+    time.sleep(0.01)
+print("final tap=100")
+""")
+wait_for(pids)
+tuner.send_signal(signal.SIGTSTP)
+tuner.send_signal(signal.SIGCONT)
+Path("go").touch()
+expect_end(tuner, 0, "1 finished")
+
+# SIGSTOP holds up only the tuner. A trial that ends meanwhile is kept, and another's time runs on.
+tuner = start_cases("stopped", [0.5, 100], """
+time.sleep(case)
+print("final tap=102")
+""", time_limit_seconds=2)
+wait_for(lambda: len(pids()) == 2)
+tuner.send_signal(signal.SIGSTOP)
+wait_for(lambda: len(survivors()) == 1)
+time.sleep(2)
+began = time.monotonic()
+tuner.send_signal(signal.SIGCONT)
+expect_end(tuner, 1, "1 finished, 0 cut short, 1 killed at a limit, 0 failed")
+assert time.monotonic() - began < 1.5
+
+# A shell that couldn't resume the tuner, as in $(...), starts it with SIGTSTP ignored.
+signal.signal(signal.SIGTSTP, signal.SIG_IGN)
+tuner = start("ignored", "time.sleep(0.5); print('final tap=100')")
+wait_for(pids)
+tuner.send_signal(signal.SIGTSTP)
+expect_end(tuner, 0, "1 finished")
