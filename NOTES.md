@@ -5,10 +5,6 @@
   terminal, since Linux would then hang up on its helpers as soon as it exited. So `| tee /dev/tty`
   prints to her screen and not to the tuner, and `bash -i` stops the search. The alternative is one
   more process for each trial, to hold a controlling terminal until the helpers are done.
-- **Should Ctrl-Z pause the trials?** Here it stops only the tuner, as does a report that nobody is
-  reading. The simulators go on with no limit enforced, and their time still counts. One that prints a
-  lot has to wait for the tuner, and may then be killed as too slow. The alternative is to stop them
-  and their clocks too.
 
 ## Rules that must always hold
 1. The plate I'm told to carve, on the screen or in map.txt, was simulated to the end, is within my
@@ -20,9 +16,10 @@
    that's between my steps.
 4. A trial isn't cut short if it could still become the best by wandering as far as finished trials
    did.
-5. Nothing that a trial started is left running once the trial, or the tuner, has ended.
+5. Nothing that a trial started is left running, or paused, once the trial or the tuner has ended.
 6. However the tuner is stopped, the results that it reported are still there, and the search goes
    on from them.
+7. A pause never makes a trial fail or break its time limit.
 
 ## Other rules that a user would notice
 - A crash is any two failures of one plate, even if they differ. A kill from outside is a failure too,
@@ -52,6 +49,10 @@
   being started. They're told by their page faults and sizes, so an idle fork may go uncounted.
 - Trials that are running when the tuner is stopped, or when the targets are met, are killed and
   forgotten. They don't count toward `max_trials`.
+- Ctrl-Z also pauses the helpers' second. It can't pause another user's process, as under sudo, or a
+  timer that the simulator keeps for itself. Resuming wakes even a process that had stopped itself.
+- Ctrl-Z takes effect only once a save or an unread report is out of the way. It does nothing if the
+  tuner was started with SIGTSTP ignored, as in a shell's `$(…)`, or as process 1.
 - A failure is held for 50 ms before it counts. If the tuner is stopped in that time, as at a shutdown
   that reaches the simulators first, that trial is forgotten too.
 - A failed plate isn't retried if another crash has forbidden it meanwhile, or if the plan's ranges or

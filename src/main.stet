@@ -4,6 +4,7 @@ import io
 import sockets
 import system
 import unix
+import ./pause
 import ./plan { Plan }
 import ./report
 import ./results
@@ -62,23 +63,25 @@ fn show(plan_file: Path, folder: Path) -> u8 {
 
 fn tune(plan_file: Path, folder: Path) -> u8 {
   claim if succeeds and tuner.run called {
-    any tuner.run(wanted, _, _) returned ended { is_answer(wanted, ended.1, result) }
+    any tuner.run(wanted, _, _, _) returned ended { is_answer(wanted, ended.1, result) }
   }
 
   claim if succeeds and tuner.run never called { result == 2 }
   claim if succeeds {
-    after tuner.run(_, _, _) returned _ { results.save_map returned _ }
+    after tuner.run(_, _, _, _) returned _ { results.save_map returned _ }
   }
 
   // Once the search has ended, the only map that's saved is the one that's printed.
-  claim after tuner.run(wanted, _, _) returned ended {
+  claim after tuner.run(wanted, _, _, _) returned ended {
     every results.save_map(_, map) returned _ { map == report.thickness_map(wanted, ended.1) }
   }
 
   // A plan or a folder that's refused leaves the map alone.
   claim before results.save_map(_, _) { results.load returned _ }
 
-  claim before tuner.run(wanted, into, earlier) { last results.load(into, wanted) returned earlier }
+  claim before tuner.run(wanted, into, earlier, _) {
+    last results.load(into, wanted) returned earlier
+  }
 
   wanted = plan.parse(io.read(plan_file))
   io.make_folders(folder)
@@ -91,8 +94,10 @@ fn tune(plan_file: Path, folder: Path) -> u8 {
     io.print_error("resuming after {earlier.size.with_noun("trial", "trials")}")
   }
 
-  ((ending, history), received) = sockets.until_signal([:int, :term, :hup], shutdown_time, () => {
-    tuner.run(wanted, folder, earlier)
+  ((ending, history), received) = sockets.receive_signals(pause.signals_to_catch(), signals => {
+    sockets.until_signal([:int, :term, :hup], shutdown_time, () => {
+      tuner.run(wanted, folder, earlier, signals)
+    })
   })
 
   if received is some(signal) { Signals.exit_with_signal(signal) }

@@ -1,5 +1,6 @@
 // What /proc says about the processes of a trial.
 import io
+import unix
 
 // Who was whose parent at about one moment, and how many page faults each had taken.
 pub type ProcessTable {
@@ -53,6 +54,24 @@ pub fn zombie_status(pid: Int) -> Int? {
   field_in(stat, :wait_status)
 }
 
+// Whether each of the process's threads has stopped or ended.
+pub fn is_still(pid: Int) -> Bool {
+  for thread in threads_of(pid) {
+    stat = read_entry(thread, "stat") else continue
+    if word_in(stat, :state) is not some("T" | "t" | "Z" | "X") { return false }
+  }
+
+  true
+}
+
+// The line is "SigIgn:" and a mask in hex, whose lowest bit is for signal 1.
+pub fn ignores(pid: Int, signal: unix.SignalKind) -> Bool {
+  status = read_entry(pid, "status") else return false
+  line = status.split('\n').first_where(each => each.starts_with("SigIgn:")) else return false
+  mask = line.words().get(1)?.parse_digits(16) else return false
+  (mask >> (signal.number - 1)) & 1 == 1
+}
+
 pub fn ProcessTable.read() -> ProcessTable {
   var table = ProcessTable { parents: Map(), children: Map(), page_faults: Map() }
   for name in io.list_names("/proc") {
@@ -68,7 +87,8 @@ pub fn ProcessTable.read() -> ProcessTable {
 }
 
 // A simulator's parent is the watcher that exec starts for its tree, and which adopts its orphans.
-// So the trial is all that's below the watcher, including whatever has detached itself.
+// So the trial is all that's below the watcher, including whatever has detached itself. Each
+// parent comes before its children.
 pub fn ProcessTable.trial_of(self, simulator: Int, tuner: Int) -> Set<Int> {
   var found = Set<Int>()
   watcher = @parents.get(simulator) else return found

@@ -1,10 +1,12 @@
 // The simulator's processes.
 import children { Children }
 import exec
+import sockets { SignalQueue }
 import tasks
 import unix
 import ./cutoff { Cutoff }
 import ./memory
+import ./pause
 import ./plan { Plan, Plate }
 import ./proc { ProcessTable }
 import ./pty { Pty, Ptys }
@@ -100,24 +102,34 @@ pub fn Runs.start(edit self, plan: Plan, choice: Choice) {
 }
 
 // Waits until some simulator has written or ended, it's time to check their limits, or the task is
-// canceled. Then takes in what they have printed.
-pub fn Runs.wait(edit self) {
+// canceled. Then takes in what they have printed. After a Ctrl-Z, it returns only once it's
+// resumed.
+pub fn Runs.wait(edit self, signals: SignalQueue) {
   var until = @next_check, terminals = List<exec.Awaited>()
   for _, run in @by_plate {
     if run.deadline is some(deadline) { until = min(until, deadline) }
     terminals.push(:readable(run.terminal.reader.id()))
   }
 
-  _ = tasks.limit_waits(until - Clock.monotonic(), () => {
-    tasks.race(
-      () => @processes.wait(),
-      () => {
-        if Exec.wait_for_any(terminals) is :unknown { _ = tasks.sleep(1ms) }
-      },
-    )
-  })
+  (_, _, signal) = tasks.race(
+    () => tasks.limit_waits(until - Clock.monotonic(), () => @processes.wait()),
+    () => if Exec.wait_for_any(terminals) is :unknown { _ = tasks.sleep(1ms) },
+    () => signals.next(),
+  )
 
+  if signal is some(:tstp) { @pause(signals) }
   for _, edit run in @by_plate { run.transcript.add_output(run.terminal.read(max_turn_bytes)) }
+}
+
+// Each run goes on with the time that it had left.
+fn Runs.pause(edit self, signals: SignalQueue) {
+  began = Clock.monotonic()
+  simulators = @plates().filter_map(plate => Exec.pid(try @processes.child(plate)))
+  pause.until_resumed(simulators, signals)
+  length = Clock.monotonic() - began
+  for _, edit run in @by_plate {
+    run.deadline = run.deadline.map(deadline => deadline + length)
+  }
 }
 
 // Takes in the simulators' errors, and returns the next trial that has ended.

@@ -1,6 +1,7 @@
 // The loop that runs a search.
 import exec
 import io
+import sockets { SignalQueue }
 import tasks
 import ./cutoff { Cutoff }
 import ./plan { Plan }
@@ -23,6 +24,7 @@ const signal_lag = 50ms
 type Tuner {
   plan: read Plan,
   folder: Path,
+  signals: read SignalQueue,
   history: List<Trial>,
   runs: Runs,
   rule: Cutoff?,
@@ -33,7 +35,12 @@ type Tuner {
   claim @is_on_target == trials.meets_targets(@plan, @history)
 
 // Goes on from `history`, and returns it with the new trials. No simulator outlives this call.
-pub fn run(plan: Plan, folder: Path, take history: List<Trial>) -> (Ending, List<Trial>) {
+pub fn run(
+  plan: Plan,
+  folder: Path,
+  take history: List<Trial>,
+  signals: SignalQueue,
+) -> (Ending, List<Trial>) {
   // There's no way around the claims on these methods.
   claim never uses Runs.start except [Tuner.start_trials]
   claim never uses Runs.cut_hopeless_short except [Tuner.cut_hopeless_short]
@@ -66,7 +73,7 @@ pub fn run(plan: Plan, folder: Path, take history: List<Trial>) -> (Ending, List
 
   rule = cutoff.learn(plan, history)
   is_on_target = trials.meets_targets(plan, history)
-  var tuner = Tuner { plan, folder, history, runs: Runs.new(), rule, is_on_target }
+  var tuner = Tuner { plan, folder, signals, history, runs: Runs.new(), rule, is_on_target }
   ending = tuner.search() catch e {
     // A signal also makes the file calls fail, which isn't worth reporting.
     if not is_interrupted() {
@@ -122,7 +129,7 @@ fn Tuner.watch_until_one_ends(edit self) -> Bool {
 
   // Nothing is recorded without a look for a signal since the simulators were last heard from.
   claim before Tuner.record(_, _) {
-    after Runs.wait(_) returned _ { last is_interrupted() returned false }
+    after Runs.wait(_, _) returned _ { last is_interrupted() returned false }
   }
 
   // What's recorded is the trial that has just ended.
@@ -132,12 +139,12 @@ fn Tuner.watch_until_one_ends(edit self) -> Bool {
 
   // No trial is judged while one that has ended is waiting to be recorded.
   claim before Tuner.cut_hopeless_short(_) {
-    after Runs.wait(_) returned _ { last Runs.next_ended(_, _) returned none }
+    after Runs.wait(_, _) returned _ { last Runs.next_ended(_, _) returned none }
   }
 
   count = @history.size
   while @history.size == count {
-    @runs.wait()
+    @runs.wait(@signals)
     heard_at = Clock.monotonic()
     while @runs.next_ended(@plan) is some(trial) {
       // A signal may have reached the simulators too, as at a shutdown, and then their deaths don't
