@@ -39,7 +39,7 @@ note_pid()
 """
 
 
-def start(name, simulator, **settings):
+def start(name, simulator, /, **settings):
     os.makedirs(TOP / name, exist_ok=True)
     os.chdir(TOP / name)
     Path("runs").touch()
@@ -87,7 +87,7 @@ def expect_end(tuner, exit_code, *texts):
     return output
 
 
-def start_cases(name, cases, simulator, **settings):
+def start_cases(name, cases, simulator, /, **settings):
     "Runs all the cases at once, each as a plate of its own. The simulator finds its own in `case`."
     zones = [{"name": "top", "min_mm": 1, "max_mm": len(cases)}]
     choice = f"case = {cases!r}[int(float(sys.argv[1][4:])) - 1]\n"

@@ -69,6 +69,12 @@ daemon(200)
 print("final tap=100")
 """, memory_limit="50M"), 1, "killed at the memory limit")
 
+# A helper gets no more time by printing, whether without a break or in bursts.
+for index, helper in enumerate(["yes", "while true; do seq 5000; sleep 0.05; done"]):
+    wrapper = in_bash(f"echo final tap=100; {helper} & (sleep 2.5; touch spared) &")
+    expect_end(start(f"chatty{index}", wrapper), 0, "1 finished")
+    assert not Path("spared").exists()
+
 # There's no second for a trial that leaves nothing running, or that has failed.
 for name, simulator in ("prompt", "print('final tap=102')"), ("prompt_failure", "daemon(); sys.exit(3)"):
     began = time.monotonic()
