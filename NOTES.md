@@ -32,7 +32,8 @@
   the search with an error, and counts against no plate.
 - A simulator's helpers get a second after it exits with 0, and no trial waits for it unless something
   is still running. Any other exit is a failure, whatever they print, and a trial that the tuner kills
-  gets no such second. An exit that leaves helpers running can take 0.1 s to be noticed.
+  gets no such second. An exit that leaves helpers running can take 0.1 s to be noticed. If the
+  tuner is behind with the trial's output, the second begins once it has caught up, or read 1 MiB.
 - In that second a trial can't be cut short or break its time limit, but its memory limit still holds.
 - A simulator's /dev/tty is the tuner's, as if she had run it in the background. What it writes there
   isn't its output, and if it stops to read there, the search ends with an error.

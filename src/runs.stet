@@ -23,16 +23,18 @@ const check_interval = 100ms
 // How long a simulator's helpers may go on printing once it has exited with 0.
 const helper_time = 1s
 
-// Only so much is read from one run at a time, so that a flood doesn't hold up the others.
-const max_turn_bytes = 64 << 10
+// Only so much is read from one run at a time, so that a flood doesn't hold up the others. A
+// terminal that's full has a little more.
+const max_turn_bytes = 4000
 
-// This is more than a terminal holds. A process that couldn't be killed may never stop printing.
+// This is more than a terminal and a few pipes hold. What's left running may never stop printing.
 const max_backlog_bytes = 1 << 20
 
 // A run lasts until all of its processes are gone.
 // - `stop` is set before the tuner kills the run, so that its death isn't taken for a crash.
 // - `has_exited` says that the simulator itself has been seen to end.
 // - `deadline` is when its time is up, or else its helpers'. It's none once they're being killed.
+// - `backlog_bytes` is how much more the tuner may catch up on before the helpers' time begins.
 type Run {
   choice: Choice,
   terminal: Pty,
@@ -40,6 +42,7 @@ type Run {
   stop: Stop? = none,
   has_exited: Bool = false,
   deadline: MonotonicTime?,
+  backlog_bytes: Size = 0,
 }
 
 pub type Runs {
@@ -118,7 +121,21 @@ pub fn Runs.wait(edit self, signals: SignalQueue) {
   )
 
   if signal is some(:tstp) { @pause(signals) }
-  for _, edit run in @by_plate { run.transcript.add_output(run.terminal.read(max_turn_bytes)) }
+  for _, edit run in @by_plate { run.take_turn() }
+}
+
+fn Run.take_turn(edit self) {
+  bytes = @terminal.read(max_turn_bytes)
+  @transcript.add_output(bytes)
+
+  // Helpers whose terminal has been full ever since the exit are only waiting for the tuner.
+  @backlog_bytes = if bytes.size == max_turn_bytes {
+    max(@backlog_bytes - bytes.size, 0)
+  } else {
+    0
+  }
+
+  if @backlog_bytes > 0 and @deadline is not none { @deadline = Clock.monotonic() + helper_time }
 }
 
 // Each run goes on with the time that it had left.
@@ -217,6 +234,7 @@ fn Run.look_for_exit(edit self, child: exec.ChildId) {
   status = proc.zombie_status(Exec.pid(child)) else return
   @has_exited = true
   @deadline = Clock.monotonic() + if status == 0 { helper_time } else { 0s }
+  if status == 0 { @backlog_bytes = max_backlog_bytes }
 }
 
 fn Run.is_late(self) -> Bool {
