@@ -296,6 +296,8 @@ type Pauses = List<(RunMs, PauseMs)> where it.size <= 4
 
 test "however it's paused, a trial gets all of its time and no more" (pauses: Pauses)
     with scenarios {
+  set_time_limit(120s)
+
   // It measures the limit to a few milliseconds, so tasks mustn't be resumed late.
   sim.set_max_delay(0ms)
   with_tool(() => {
