@@ -1,10 +1,10 @@
 # Notes
 
 ## Open questions
-- **Does her simulator use /dev/tty?** Its standard output is a terminal, but not its controlling
-  terminal, since Linux would then hang up on its helpers as soon as it exited. So `| tee /dev/tty`
-  prints to her screen and not to the tuner, and `bash -i` stops the search. The alternative is one
-  more process for each trial, to hold a controlling terminal until the helpers are done.
+- **Should a passing check clear last night's doubts, if there were fewer than `check_after`?** It
+  does, since it started after they ended. So a crash from the first moments of an outage stands if
+  the tuner was stopped just then. The alternative is to set every doubt aside on resuming, which
+  would retry a real crash after each restart.
 
 ## Rules that must always hold
 1. The plate I'm told to carve, on the screen or in map.txt, was simulated to the end, is within my
@@ -12,24 +12,27 @@
    tone is nearest to its target, in cents.
 2. Thicknesses are forbidden only near a crash that repeated. A trial that the tuner killed, or one
    that succeeded on retry, is never a crash.
-3. The simulator is never started on a plate that's forbidden or outside my thicknesses, or on one
-   that's between my steps.
+3. Even for a check, the simulator is never started on a plate that's forbidden or outside my
+   thicknesses, or on one that's between my steps.
 4. A trial isn't cut short if it could still become the best by wandering as far as finished trials
    did.
 5. Nothing that a trial started is left running, or paused, once the trial or the tuner has ended.
 6. However the tuner is stopped, the results that it reported are still there, and the search goes
    on from them.
 7. A pause never makes a trial fail or break its time limit.
+8. A trial that's set aside never forbids a plate or uses up a trial, however the tuner is stopped.
+   Only a trial in doubt is ever set aside.
+9. A check never changes the plate I'm told to carve, and never makes a crash.
 
 ## Other rules that a user would notice
-- A crash is any two failures of one plate, even if they differ. A kill from outside is a failure too,
-  as by the kernel when memory runs out, or by a shutdown that reaches a simulator over 50 ms before
-  the tuner.
+- A crash is any two failures of one plate that aren't set aside, even if they differ. A kill from
+  outside is a failure too, as by the kernel when memory runs out, or by a shutdown that reaches a
+  simulator over 50 ms before the tuner.
 - The simulator's interface is the one in README.md: `ZONE=MM` arguments in, and `estimate` and `final`
   lines out.
 - There's no setting to turn early stopping off.
 - Exiting with 0 without a `final` line is a failure. A simulator that can't be started at all ends
-  the search with an error, and counts against no plate.
+  the search with an error, even in a check, and counts against no plate.
 - A simulator's helpers get a second after it exits with 0, and no trial waits for it unless something
   is still running. Any other exit is a failure, whatever they print, and a trial that the tuner kills
   gets no such second. An exit that leaves helpers running can take 0.1 s to be noticed. If the
@@ -55,7 +58,7 @@
 - Ctrl-Z takes effect only once a save or an unread report is out of the way. It does nothing if the
   tuner was started with SIGTSTP ignored, as in a shell's `$(…)`, or as process 1.
 - A failure is held for 50 ms before it counts. If the tuner is stopped in that time, as at a shutdown
-  that reaches the simulators first, that trial is forgotten too.
+  that reaches the simulators first, that trial or check is forgotten too.
 - A failed plate isn't retried if another crash has forbidden it meanwhile, or if the plan's ranges or
   steps no longer include it. A finished plate can be recommended even if a crash has since forbidden
   its surroundings.
@@ -64,7 +67,22 @@
   holds, as when a limit is raised or a target is moved. The search then stops keeping away from it.
 - Trials that are off today's steps, or outside today's thicknesses, stay saved and counted, and their
   crashes and their wander still apply. They can be the best again once the plan includes them.
-- The tuner can't tell that the simulator itself has been changed or mended. Use a new folder then.
+- Checks only tell that the simulator runs. If it has been changed, or a crash of its own has been
+  mended, use a new folder.
+- For doubt, a trial has ended once it's recorded. One that's cut short is never in doubt, and clears
+  no doubt.
+- With `check_after` at 0, doubt is still recorded, and is acted on if she raises it later. Trials that
+  were set aside stay so.
+- Once a check is due it's made, even if a running trial clears some of the doubt meanwhile. Only a
+  check that passes ends an outage, and not a trial that finishes.
+- A check is reported only once what follows from it is saved and in map.txt. A trial that fails during
+  an outage has its usual line, and then `outage: 1 trial set aside`. Resuming reports in that way too.
+- The wait for a recheck goes on during Ctrl-Z. With no rechecks left, the tuner doesn't wait to stop.
+- The last failure, in `the simulator seems to be down`, is that of a trial or a check, whichever
+  ended last. It may be a broken limit.
+- After trials are set aside, the search draws new random plates. Otherwise a few real crashes at the
+  very start would stop every run in the same way.
+- An earlier version of the tuner can't read a folder that this one has saved trials in.
 - A damaged trials.json is refused and left alone. Only one tuner can use a folder at a time.
 - `tune` writes map.txt for today's plan before it starts any simulator, and again before it reports
   each trial. It's always a whole map, as `show` prints it. A refused plan or folder leaves it alone.
