@@ -35,5 +35,6 @@
   "max_trials": 200,
   "jobs": 4,
   "time_limit_seconds": 5,
-  "memory_limit": "150M"
+  "memory_limit": "150M",
+  "recheck_seconds": 1
 }

@@ -10,6 +10,8 @@ pub type Millimeters = Decimal(2)
 pub type Thickness = Int where 1 <= it <= 100_000
 pub type Length = Int where 0 <= it <= 100_000
 
+pub type Count = Int where it >= 0
+
 // A thickness for each zone, in the plan's order.
 pub type Plate = List<Thickness>
 
@@ -30,6 +32,9 @@ pub data Plan {
   time_limit: Duration,
   memory_limit: Int,  // in bytes
   seed: Int,
+  check_after: Count,  // 0 if the simulator is never checked
+  recheck_time: Duration,
+  max_rechecks: Count,
 } where simulator.size > 0 and zones.size > 0 and 0 < targets.size == tone_names.size
 
 pub data Invalid { reason: Text }
@@ -66,6 +71,9 @@ data Written is Json {
   time_limit_seconds: time.Seconds = 1h,
   memory_limit: Text = "2G",
   seed: Int = 1,
+  check_after: Count = 10,
+  recheck_seconds: time.Seconds = 1m,
+  max_rechecks: Count = 60,
 }
 
 fn is_name(text: Str) -> Bool {
@@ -110,6 +118,7 @@ pub fn parse(source: [u8]) -> Plan {
   check(written.tones.size > 0, "tones: give at least one")
   check(written.zones.size > 0, "zones: give at least one")
   check(written.time_limit_seconds > 0s, "time_limit_seconds: must be above 0")
+  check(written.recheck_seconds > 0s, "recheck_seconds: must be above 0")
 
   tone_names: List<Text> = written.tones.map(tone => "{tone.name}")
   check(are_distinct(tone_names), "two tones have the same name")
@@ -139,6 +148,9 @@ pub fn parse(source: [u8]) -> Plan {
     time_limit: written.time_limit_seconds,
     memory_limit,
     seed: written.seed,
+    check_after: written.check_after,
+    recheck_time: written.recheck_seconds,
+    max_rechecks: written.max_rechecks,
   }
 }
 

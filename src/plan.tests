@@ -13,6 +13,7 @@ test "a plan is read in hundredths of a millimeter, with defaults for what it le
   expect plan.zones[1] == Zone { name: "center", thinnest: 250, thickest: 400, mark: 'c' }
   expect (plan.step, plan.crash_radius, plan.tolerance) == (5, 10, 500)
   expect (plan.time_limit, plan.memory_limit) == (1h, 2 << 30)
+  expect (plan.check_after, plan.recheck_time, plan.max_rechecks) == (10, 1m, 60)
   expect plan.targets[1] - plan.targets[0] == 240_000
 }
 
@@ -32,6 +33,11 @@ test "a mistake in the plan is named" {
   expect refusal_of_setting(`"job": 4`).contains("job")
   expect refusal_of_setting(`"time_limit_seconds": 0`) == "time_limit_seconds: must be above 0"
   expect refusal_of_setting(`"memory_limit": "lots"`).starts_with("memory_limit: must be a size")
+  expect refusal_of_setting(`"check_after": -1`).contains("check_after")
+  expect refusal_of_setting(`"recheck_seconds": 0`) == "recheck_seconds: must be above 0"
+  expect refusal_of_setting(`"recheck_seconds": -1`).contains("recheck_seconds")
+  expect refusal_of_setting(`"max_rechecks": -1`).contains("max_rechecks")
+  expect refusal_of_setting(`"check_after": 0, "max_rechecks": 0`) == "accepted"
 }
 
 test "a plate is allowed up to both ends of each zone's range" {

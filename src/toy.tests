@@ -12,5 +12,6 @@ test "the example plan is for the toy" {
   example_for_toy = plan.parse(example_plan("/a \"b\"/c"))
   expect example_for_toy.simulator == ["/a \"b\"/c", "toy"]
   expect example_for_toy.tone_names == tone_names
+  expect example_for_toy.recheck_time == 1s
   expect read_plate(example_for_toy.arguments([1, 2, 3, 4, 500])) == [1, 2, 3, 4, 500]
 }
