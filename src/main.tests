@@ -68,6 +68,10 @@ fn as_of_each_trial(describe: concurrent fn(Plan, [Trial]) -> Text) -> List<Text
   })
 }
 
+fn saved_doubts() -> Int {
+  (read_file("out/trials.json") else "").count(`"is_in_doubt":true`)
+}
+
 fn saved_reports() -> List<Text> { as_of_each_trial(report.latest_trial) }
 
 fn reports_in(stderr: Str) -> List<Text> {
@@ -133,6 +137,22 @@ test "a trial that succeeds on retry, or that's killed at the time limit, forbid
       "1 finished, 0 cut short, 4 killed at a limit, 2 failed.\nRepeatable crashes: 0.\n"
     )
     expect starts_of(Exec.calls, "top=2.20") == 2 and starts_of(Exec.calls, "top=2.30") == 2
+  })
+}
+
+test "doubt is saved, and only a trial that started later clears it" with scenarios {
+  with_tool(() => {
+    write_plan("2.2", `"jobs": 2`)
+    Exec.register_once("sim", crashing())
+    Exec.register_once("sim", steady(105, estimates: 10))
+    Exec.register("sim", hanging())
+    first = start_command(tune_command)
+    scenarios.wait(2s)
+    first.signal(:kill)
+    expect saved_trials() == 2 and saved_doubts() == 1
+
+    Exec.register_once("sim", steady(100))
+    expect run_command(tune_command).exit_code == 0 and saved_doubts() == 0
   })
 }
 

@@ -153,7 +153,7 @@ pub fn thickness_map(plan: Plan, history: [Trial]) -> Text {
   // The number, the verdict, the thicknesses and the tones are all those of the best trial.
   claim match trials.best(plan, history) {
     none => result == "{no_plate}\n{tally(history)}"
-    some(best) => history[best.index] is Trial { plate, outcome: :finished(finish) }
+    some(best) => history[best.index] is Trial { plate, outcome: :finished(finish), .. }
       and result
         == "{heading(plan, best.index + 1, finish.tones)}\n{carving_guide(plan, plate)}\n"
           + "{tone_table(plan, finish.tones)}\n{tally(history)}"

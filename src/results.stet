@@ -8,7 +8,26 @@ import ./trials { Trial }
 // The rest of the plan may change between runs.
 data Saved { simulator: List<Text>, zones: List<Text>, tones: List<Text>, trials: List<Trial> }
 
-Saved is Json { is_saved = true }
+Saved is Json {
+  is_saved = true
+  version = 2
+
+  // The trouble since the last finished trial is in doubt.
+  fn upgrade(take old: SavedV1) -> Saved {
+    last_finished = old.trials.find_last_where(trial => trial.outcome is :finished(_)) else -1
+    history = List.filled_by(old.trials.size, i => {
+      trial = old.trials[i]
+      Trial { ..trial, is_in_doubt: i > last_finished and trial.outcome.trouble() is not none }
+    })
+
+    Saved { simulator: old.simulator, zones: old.zones, tones: old.tones, trials: history }
+  }
+}
+
+// This is from before doubt was recorded.
+data SavedV1 { simulator: List<Text>, zones: List<Text>, tones: List<Text>, trials: List<Trial> }
+
+SavedV1 is Json
 
 pub data Unusable { reason: Text }
 

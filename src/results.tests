@@ -9,6 +9,7 @@ fn one_of_each() -> List<Trial> {
   [
     finished(plate, 7),
     failed(plate),
+    Trial { ..failed(plate), is_in_doubt: true },
     stopped(plate, :hopeless(Forecast { tones: tones_off_by(90), stage: 4, movement: 9 })),
     stopped(plate, :too_slow(1500ms)),
     stopped(plate, :too_large(1 << 30)),
@@ -57,4 +58,22 @@ test "a trial with the wrong number of tones is refused" {
 
   source = json.encode(saved_for(small_plan(), [Trial { plate: [250, 300], outcome }]))
   expect decode(source, small_plan()) fails Unusable { .. }
+}
+
+test "in a file from before doubt was recorded, the trouble since the last finish is in doubt" {
+  head = `{"simulator":["sim","--fine"],"zones":["edge","center"],"tones":["low","high"],"trials":`
+  failure = `{"failed":{"fault":{"exit_code":1},"last_line":""}}`
+  finish = `{"finished":{"tones":[1,2],"wander":[]}}`
+  cut = `{"stopped":{"hopeless":{"tones":[1,2],"stage":9,"movement":4}}}`
+  slow = `{"stopped":{"too_slow":10}}`
+  large = `{"stopped":{"too_large":10}}`
+  (outcomes, doubts): (List<Text>, List<Bool>) = each(
+    ([], []),
+    ([failure, slow], [true, true]),
+    ([finish, failure, finish], [false, false, false]),
+    ([slow, finish, failure, cut, large], [false, false, true, false, true]),
+  )
+
+  listed = outcomes.map(outcome => `{"plate":[250,300],"outcome":` + outcome + "}").join(",")
+  expect decode("{head}[{listed}]}", small_plan()).map(trial => trial.is_in_doubt) == doubts
 }

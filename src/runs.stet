@@ -12,7 +12,7 @@ import ./proc { ProcessTable }
 import ./pty { Pty, Ptys }
 import ./search { Choice }
 import ./transcript { Transcript }
-import ./trials { Stop, Trial }
+import ./trials { Outcome, Stop }
 
 // This is no fault of any plate's, so it ends the search and nothing is recorded.
 pub data CannotRun { reason: Text }
@@ -44,6 +44,8 @@ type Run {
   deadline: MonotonicTime?,
   backlog_bytes: Size = 0,
 }
+
+pub data Ended { choice: Choice, outcome: Outcome }
 
 pub type Runs {
   processes: Children<Plate>,
@@ -149,17 +151,17 @@ fn Runs.pause(edit self, signals: SignalQueue) {
   }
 }
 
-// Takes in the simulators' errors, and returns the next trial that has ended.
-pub fn Runs.next_ended(edit self, plan: Plan) -> Trial? {
+// Takes in the simulators' errors, and returns the next run that has ended.
+pub fn Runs.next_ended(edit self, plan: Plan) -> Ended? {
   // A trial is judged by how a simulator really ended.
-  claim before Run.into_trial(_, _, status) {
+  claim before Run.into_ended(_, _, status) {
     any Children<Plate>.next(_) returned event {
       event is some(:exited(_, ended)) and ended.status == status
     }
   }
 
-  claim if succeeds and result is some(trial) {
-    any Run.into_trial(_, _, _) returned made { made == trial }
+  claim if succeeds and result is some(ended) {
+    any Run.into_ended(_, _, _) returned made { made == ended }
   }
 
   while @processes.next() is some(event) {
@@ -168,7 +170,7 @@ pub fn Runs.next_ended(edit self, plan: Plan) -> Trial? {
       :output(_, _) | :writable(_) => panic("a simulator's only pipe is for its errors")
       :exited(plate, result) => {
         run = @by_plate.swap_remove(plate) else panic("every process has a run")
-        return run.into_trial(plan, result.status)
+        return run.into_ended(plan, result.status)
       }
     }
   }
@@ -176,8 +178,8 @@ pub fn Runs.next_ended(edit self, plan: Plan) -> Trial? {
   none
 }
 
-fn Run.into_trial(take self, plan: Plan, status: exec.ExitStatus) -> Trial {
-  claim if succeeds { result.plate == @choice.plate }
+fn Run.into_ended(take self, plan: Plan, status: exec.ExitStatus) -> Ended {
+  claim if succeeds { result.choice == @choice }
 
   // Children gives these two statuses to whatever it has killed for the tuner.
   claim if succeeds and (@stop is not none or status is :timed_out | :canceled) {
@@ -195,7 +197,7 @@ fn Run.into_trial(take self, plan: Plan, status: exec.ExitStatus) -> Trial {
   outcome = trials.outcome_of(stop, status, said.finish(), said.last_line())
     else fail CannotRun { reason: why_not_run(status) }
 
-  Trial { plate: @choice.plate, outcome }
+  Ended { choice: @choice, outcome }
 }
 
 fn why_not_run(status: exec.ExitStatus) -> Text {

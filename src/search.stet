@@ -13,13 +13,15 @@ const full_run_interval = 10
 // search from everything beyond it. These come halfway between the full runs, which need to finish.
 const bold_interval = 10
 
-pub data Choice { plate: Plate, may_be_cut_short: Bool }
+// `earlier_trials` is how many trials had ended when it was chosen.
+pub data Choice { plate: Plate, may_be_cut_short: Bool, earlier_trials: Size }
 
 // Returns none if there's no plate left to try.
 pub fn choose(plan: Plan, history: [Trial], running: [Plate]) -> Choice? {
   claim if result is some(choice) { plan.allows(choice.plate) and plan.is_on_steps(choice.plate) }
   claim if result is some(choice) { not trials.is_forbidden(plan, history, choice.plate) }
   claim if result is some(choice) { not running.has(choice.plate) }
+  claim if result is some(choice) { choice.earlier_trials == history.size }
 
   // It gives up only once every plate has been tried, is running or is near a repeatable crash.
   claim if result is none
@@ -53,7 +55,8 @@ pub fn choose(plan: Plan, history: [Trial], running: [Plate]) -> Choice? {
   number = history.size + running.size
   plate = try candidate(plan, history, room, number)
   is_new = history.all(trial => trial.plate != plate)
-  Choice { plate, may_be_cut_short: is_new and number % full_run_interval != 0 }
+  may_be_cut_short = is_new and number % full_run_interval != 0
+  Choice { plate, may_be_cut_short, earlier_trials: history.size }
 }
 
 fn candidate(plan: Plan, history: [Trial], room: Space, number: Int) -> Plate? {

@@ -10,7 +10,8 @@ const a: Plate = [250, 300]
 
 test "a failure is retried next, in full, and by one trial only" {
   plan = small_plan()
-  expect choose(plan, [failed(a)], []) == Choice { plate: a, may_be_cut_short: false }
+  expect choose(plan, [failed(a)], [])
+    == Choice { plate: a, may_be_cut_short: false, earlier_trials: 1 }
   expect choose(plan, [failed(a)], [a])?.plate != a
   expect choose(plan, [failed(a), failed(a)], [])?.plate != a
   expect choose(plan, [failed(a), stopped(a, :too_slow(1h))], [])?.plate != a

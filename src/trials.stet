@@ -6,7 +6,8 @@ import ./pitch { Interval, Pitch }
 import ./plan { Length, Plan, Plate, Thickness }
 
 // One run of the simulator. A retry is another trial of the same plate.
-pub data Trial { plate: Plate, outcome: Outcome }
+pub data Trial { plate: Plate, outcome: Outcome, is_in_doubt: Bool = false }
+  where not is_in_doubt or outcome.trouble() is not none
 
 pub Trial is Json
 
@@ -30,6 +31,20 @@ pub fn Stop.breaks_a_limit(self, plan: Plan) -> Bool {
     :hopeless(_) => false
     :too_slow(limit) => limit >= plan.time_limit
     :too_large(limit) => limit >= plan.memory_limit
+  }
+}
+
+// What an outage of the simulator could be to blame for.
+pub type Trouble = failed(Failure) | too_slow(time.Seconds) | too_large(Int)
+
+pub fn Outcome.trouble(self) -> Trouble? {
+  claim (result is not none) == (self is :failed(_) | :stopped(:too_slow(_) | :too_large(_)))
+
+  match self {
+    :failed(failure) => :failed(failure)
+    :stopped(:too_slow(limit)) => :too_slow(limit)
+    :stopped(:too_large(limit)) => :too_large(limit)
+    :finished(_) | :stopped(:hopeless(_)) => none
   }
 }
 

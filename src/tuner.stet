@@ -4,10 +4,11 @@ import io
 import sockets { SignalQueue }
 import tasks
 import ./cutoff { Cutoff }
+import ./doubt
 import ./plan { Plan }
 import ./report
 import ./results
-import ./runs { Runs }
+import ./runs { Ended, Runs }
 import ./search
 import ./trials { Trial }
 
@@ -49,7 +50,7 @@ pub fn run(
   claim never uses results.save except [Tuner.record]
 
   // The earlier trials are kept, and what's returned has been saved.
-  claim if succeeds { (old history).is_prefix_of(result.1) }
+  claim if succeeds { doubt.keeps(old history, result.1) }
   claim if succeeds {
     result.1 == old history or any results.save(_, _, saved) returned _ { saved == result.1 }
   }
@@ -89,7 +90,7 @@ pub fn run(
 }
 
 fn Tuner.search(edit self) -> Ending {
-  claim (old @history).is_prefix_of(@history)
+  claim doubt.keeps(old @history, @history)
   claim @history == old @history or any results.save(_, _, saved) returned _ { saved == @history }
 
   @save_map()
@@ -124,7 +125,7 @@ fn is_interrupted() -> Bool { tasks.is_canceled() }
 
 // Returns false if it was interrupted first.
 fn Tuner.watch_until_one_ends(edit self) -> Bool {
-  claim (old @history).is_prefix_of(@history)
+  claim doubt.keeps(old @history, @history)
   claim @history == old @history or any results.save(_, _, saved) returned _ { saved == @history }
 
   // Nothing is recorded without a look for a signal since the simulators were last heard from.
@@ -146,12 +147,12 @@ fn Tuner.watch_until_one_ends(edit self) -> Bool {
   while @history.size == count {
     @runs.wait(@signals)
     heard_at = Clock.monotonic()
-    while @runs.next_ended(@plan) is some(trial) {
+    while @runs.next_ended(@plan) is some(ended) {
       // A signal may have reached the simulators too, as at a shutdown, and then their deaths don't
       // count.
-      if trial.outcome is :failed(_) { _ = tasks.sleep(heard_at + signal_lag - Clock.monotonic()) }
+      if ended.outcome is :failed(_) { _ = tasks.sleep(heard_at + signal_lag - Clock.monotonic()) }
       if is_interrupted() { return false }
-      @record(trial)
+      @record(ended)
     }
 
     if is_interrupted() { return false }
@@ -170,11 +171,11 @@ fn Tuner.cut_hopeless_short(edit self) {
   if @rule is some(rule) { @runs.cut_hopeless_short(@plan, rule) }
 }
 
-fn Tuner.record(edit self, take trial: Trial) {
+fn Tuner.record(edit self, ended: Ended) {
   // A trial is reported only once it's safely on disk, with all those before it.
   claim before io.print_error(_) { io.save returned _ }
   claim before results.save(folder, _, saved) {
-    folder == old @folder and saved == old @history + [trial]
+    folder == old @folder and saved == doubt.with_trial(old @history, ended.choice, ended.outcome)
   }
 
   claim before io.print_error(line) {
@@ -189,10 +190,16 @@ fn Tuner.record(edit self, take trial: Trial) {
   }
 
   // The map is drawn from the history even after a failure, so that holds only what's been saved.
-  claim @history == if results.save returned _ { old @history + [trial] } else { old @history }
+  claim @history
+    == if results.save returned _ {
+      doubt.with_trial(old @history, ended.choice, ended.outcome)
+    } else {
+      old @history
+    }
+
   claim succeeds == (results.save returned _ and results.save_map returned _)
 
-  history = @history + [trial]
+  history = doubt.with_trial(@history, ended.choice, ended.outcome)
   as_cleanup(() => results.save(@folder, @plan, history))
   @rule = cutoff.learn(@plan, history)
   @is_on_target = trials.meets_targets(@plan, history)

@@ -1,0 +1,43 @@
+// Which trials may owe their trouble to an outage, and not to their plates.
+import ./search { Choice }
+import ./trials { Outcome, Trial }
+
+// Whether `later` goes on from `earlier`. Every trial keeps its number, and only doubt changes one.
+pub spec fn keeps(earlier: [Trial], later: [Trial]) -> Bool {
+  earlier.size <= later.size and every i in 0..earlier.size { may_become(earlier[i], later[i]) }
+}
+
+spec fn may_become(was: Trial, now: Trial) -> Bool {
+  now.plate == was.plate and now.outcome == was.outcome and (was.is_in_doubt or not now.is_in_doubt)
+}
+
+// The history once something has finished that started after the first `earlier_trials` had ended.
+pub fn cleared(history: [Trial], earlier_trials: Size) -> List<Trial> {
+  claim result.size == history.size
+  claim every i in 0..history.size {
+    result[i].plate == history[i].plate
+      and result[i].outcome == history[i].outcome
+      and result[i].is_in_doubt == (history[i].is_in_doubt and i >= earlier_trials)
+  }
+
+  List.filled_by(history.size, i => {
+    Trial { ..history[i], is_in_doubt: history[i].is_in_doubt and i >= earlier_trials }
+  })
+}
+
+// Adds a trial that has just ended.
+pub fn with_trial(history: [Trial], choice: Choice, outcome: Outcome) -> List<Trial> {
+  claim result.size == history.size + 1
+  claim result[history.size].plate == choice.plate and result[history.size].outcome == outcome
+  claim result[history.size].is_in_doubt == (outcome.trouble() is not none)
+  claim every i in 0..history.size {
+    result[i].plate == history[i].plate
+      and result[i].outcome == history[i].outcome
+      and result[i].is_in_doubt
+        == (history[i].is_in_doubt and not (outcome is :finished(_) and i < choice.earlier_trials))
+  }
+
+  var later = cleared(history, if outcome is :finished(_) { choice.earlier_trials } else { 0 })
+  later.push(Trial { plate: choice.plate, outcome, is_in_doubt: outcome.trouble() is not none })
+  later
+}
