@@ -1,4 +1,5 @@
 // Which trials may owe their trouble to an outage, and not to their plates.
+import ./plan { Plan }
 import ./search { Choice }
 import ./trials { Outcome, Trial }
 
@@ -8,8 +9,17 @@ pub spec fn keeps(earlier: [Trial], later: [Trial]) -> Bool {
 }
 
 spec fn may_become(was: Trial, now: Trial) -> Bool {
-  now.plate == was.plate and now.outcome == was.outcome and (was.is_in_doubt or not now.is_in_doubt)
+  now.plate == was.plate
+    and if now.outcome == was.outcome {
+      was.is_in_doubt or not now.is_in_doubt
+    } else {
+      was.is_in_doubt and now.outcome is :set_aside(_)
+    }
 }
+
+pub fn count(history: [Trial]) -> Size { history.count(trial => trial.is_in_doubt) }
+
+pub fn is_too_much(plan: Plan, history: [Trial]) -> Bool { 0 < plan.check_after <= count(history) }
 
 // The history once something has finished that started after the first `earlier_trials` had ended.
 pub fn cleared(history: [Trial], earlier_trials: Size) -> List<Trial> {
@@ -40,4 +50,22 @@ pub fn with_trial(history: [Trial], choice: Choice, outcome: Outcome) -> List<Tr
   var later = cleared(history, if outcome is :finished(_) { choice.earlier_trials } else { 0 })
   later.push(Trial { plate: choice.plate, outcome, is_in_doubt: outcome.trouble() is not none })
   later
+}
+
+// Sets aside every trial that's in doubt.
+pub fn set_aside(history: [Trial]) -> List<Trial> {
+  claim result.size == history.size
+  claim every i in 0..history.size {
+    result[i].plate == history[i].plate
+      and if history[i].is_in_doubt {
+        result[i].outcome is :set_aside(trouble) and history[i].outcome.trouble() == trouble
+      } else {
+        result[i] == history[i]
+      }
+  }
+
+  history.map(trial => match trial.outcome.trouble() {
+    some(trouble) if trial.is_in_doubt => Trial { plate: trial.plate, outcome: :set_aside(trouble) }
+    else => trial
+  })
 }

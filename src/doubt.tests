@@ -1,4 +1,3 @@
-import ./plan
 import ./samples { failed, finished, stopped, tones_off_by }
 import ./trials { Forecast }
 
@@ -32,4 +31,15 @@ test "a trial that was already running clears no doubt" {
 test "a trial that's cut short isn't in doubt, and clears none" {
   cut = stopped(a, :hopeless(Forecast { tones: tones_off_by(90), stage: 4, movement: 9 }))
   expect doubts([(failed(a), 0), (cut, 1)]) == [true, false]
+}
+
+test "only the trials in doubt are set aside, and they keep their places and their trouble" {
+  history = history_of([(failed(a), 0), (finished(a, 9), 1), (stopped(a, :too_slow(1s)), 2)])
+  expect set_aside(history)
+    == [failed(a), finished(a, 9), Trial { plate: a, outcome: :set_aside(:too_slow(1s)) }]
+}
+
+test "a trial that's set aside is no half of a crash, and uses up no trial" {
+  history = set_aside(history_of([(failed(a), 0), (failed(a), 1)])) + [failed(a)]
+  expect trials.crashes(history).is_empty() and trials.used(history) == 1
 }

@@ -531,6 +531,54 @@ test "a search goes on from a file that an earlier version saved" with scenarios
   })
 }
 
+// A folder from before doubt was recorded, in which 2.00 mm finished 35 cents flat, and each of
+// these plates then failed.
+fn write_old_folder(failures: [Int]) {
+  var listed = `{"plate":[200],"outcome":{"finished":{"tones":[793765],"wander":[]}}}`
+  for top in failures {
+    listed += `,{"plate":[`
+      + "{top}"
+      + `],"outcome":{"failed":{"fault":{"exit_code":1},"last_line":"no license"}}}`
+  }
+
+  head = `{"simulator":["sim"],"zones":["top"],"tones":["tap"],"trials":`
+  write_file("out/trials.json", "{head}[{listed}]}")
+}
+
+test "a search that an outage ruined recovers when it's resumed, but not by `show`" with scenarios {
+  with_tool(() => {
+    write_plan("2.1", `"jobs": 1, "check_after": 2, "max_trials": 3`)
+    write_old_folder([210, 210])
+    saved = read_file("out/trials.json")
+    expect run_command("show plan.json out").stdout.ends_with("2 failed.\nRepeatable crashes: 1.\n")
+    expect read_file("out/trials.json") == saved
+
+    Exec.register("sim", steady(100))
+    result = run_command(tune_command)
+    expect result.stderr == """
+      resuming after 3 trials
+      outage: 2 trials set aside
+      trial 4  top=2.10  0.0 cents off, the best so far
+      the targets are met
+
+      """
+    expect result.exit_code == 0
+      and result.stdout.ends_with(
+        "2 finished, 0 cut short, 0 killed at a limit, 0 failed.\nRepeatable crashes: 0.\n"
+          + "Set aside in outages: 2.\n"
+      )
+  })
+}
+
+test "resuming sets nothing aside with too little doubt, or with check_after at 0" with scenarios {
+  with_tool(() => {
+    write_plan("2.1", `"jobs": 1, "check_after": ` + each("0", "3"))
+    write_old_folder([210, 210])
+    Exec.register("sim", steady(98))
+    expect run_command(tune_command).stdout.ends_with("2 failed.\nRepeatable crashes: 1.\n")
+  })
+}
+
 test "the toy prints its estimates and then its tones" with scenarios {
   with_tool(() => {
     result = run_command("toy --flakiness 0 upper=3 center=3 lower=3 flanks=3 edge=3")

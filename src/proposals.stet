@@ -54,7 +54,7 @@ fn landmarks(plan: Plan, history: [Trial], room: Space) -> List<Landmark> {
       :stopped(stop) => if stop.breaks_a_limit(plan) {
         known.push(Landmark { plate, tones: none, weight: 0.0 })
       }
-      :failed(_) => {}
+      :failed(_) | :set_aside(_) => {}
     }
   }
 

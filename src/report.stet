@@ -4,7 +4,7 @@ import unicode
 import unix
 import ./pitch { Pitch, cents_text }
 import ./plan { Cents, Plan, Thickness, millimeters_text }
-import ./trials { Failure, Trial }
+import ./trials { Failure, Trial, Trouble }
 
 fn failure_text(failure: Failure) -> Text {
   how = match failure.fault {
@@ -23,6 +23,14 @@ fn failure_text(failure: Failure) -> Text {
   "{how}: {printf.replace_control_chars(failure.last_line)}"
 }
 
+pub fn trouble_text(trouble: Trouble) -> Text {
+  match trouble {
+    :failed(failure) => "failed ({failure_text(failure)})"
+    :too_slow(_) => "killed at the time limit"
+    :too_large(_) => "killed at the memory limit"
+  }
+}
+
 // Describes the last trial in the history.
 pub fn latest_trial(plan: Plan, history: [Trial]) -> Text {
   trial = history.last() else panic("a trial has ended")
@@ -34,16 +42,19 @@ pub fn latest_trial(plan: Plan, history: [Trial]) -> Text {
     :failed(failure) if trials.is_crash(history, trial.plate) => {
       "crashed again, so nearby plates are forbidden ({failure_text(failure)})"
     }
-    :failed(failure) => "failed ({failure_text(failure)})"
+    :failed(failure) => trouble_text(:failed(failure))
     :stopped(:hopeless(forecast)) => {
       "cut short, heading for {cents_text(plan.miss(forecast.tones))} cents off"
     }
-    :stopped(:too_slow(_)) => "killed at the time limit"
-    :stopped(:too_large(_)) => "killed at the memory limit"
+    :stopped(:too_slow(limit)) => trouble_text(:too_slow(limit))
+    :stopped(:too_large(limit)) => trouble_text(:too_large(limit))
+    :set_aside(trouble) => trouble_text(trouble)
   }
 
   "trial {history.size}  {plan.arguments(trial.plate).join(" ")}  {ending}"
 }
+
+pub fn outage(count: Size) -> Text { "outage: {count.with_noun("trial", "trials")} set aside" }
 
 // The thickness of the zone that has this mark, or nothing outside the plate.
 fn label(plan: Plan, plate: [Thickness], mark: Char) -> Text {
@@ -126,8 +137,10 @@ fn tally(history: [Trial]) -> Text {
   cut = history.count(trial => trial.outcome is :stopped(:hopeless(_)))
   killed = history.count(trial => trial.outcome is :stopped(:too_slow(_) | :too_large(_)))
   failed = history.count(trial => trial.outcome is :failed(_))
+  set_aside = history.count(trial => trial.outcome is :set_aside(_))
   "Trials: {finished} finished, {cut} cut short, {killed} killed at a limit, {failed} failed.\n"
     + "Repeatable crashes: {trials.crashes(history).size}.\n"
+    + if set_aside > 0 { "Set aside in outages: {set_aside}.\n" } else { "" }
 }
 
 // Like the other cents it has one decimal, unless she gave it two.

@@ -36,6 +36,12 @@ test "the map says so if the targets were missed, or if there's no plate" {
   expect thickness_map(small_plan(), [failed(a)]).starts_with("No plate to recommend")
 }
 
+test "trials that were set aside have a line of their own on the map, and are in no other count" {
+  history = [failed(a), samples.set_aside(a), samples.set_aside(a)]
+  expect thickness_map(small_plan(), history)
+    .ends_with("0 killed at a limit, 1 failed.\nRepeatable crashes: 0.\nSet aside in outages: 2.\n")
+}
+
 fn ending(history: [Trial]) -> Text {
   latest_trial(small_plan(), history).trim_prefix("trial {history.size}  edge=2.50 center=3.00  ")
 }
@@ -46,6 +52,7 @@ test "each way that a trial can end has its line" {
   expect ending([finished([200, 250], 1), finished(a, 9)]) == "9.0 cents off"
   expect ending([failed(a)]) == "failed (SIGSEGV)"
   expect ending([failed(a), failed(a)]) == "crashed again, so nearby plates are forbidden (SIGSEGV)"
+  expect ending([failed(a), failed(a), samples.set_aside(a)]) == "failed (SIGSEGV)"
   expect ending([stopped(a, :hopeless(forecast))]) == "cut short, heading for 90.0 cents off"
   expect ending([stopped(a, :too_slow(1s))]) == "killed at the time limit"
   expect ending([stopped(a, :too_large(1))]) == "killed at the memory limit"

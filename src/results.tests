@@ -13,6 +13,7 @@ fn one_of_each() -> List<Trial> {
     stopped(plate, :hopeless(Forecast { tones: tones_off_by(90), stage: 4, movement: 9 })),
     stopped(plate, :too_slow(1500ms)),
     stopped(plate, :too_large(1 << 30)),
+    samples.set_aside(plate),
   ]
 }
 

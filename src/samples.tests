@@ -30,6 +30,10 @@ pub fn failed(plate: Plate) -> Trial {
 
 pub fn stopped(plate: Plate, stop: Stop) -> Trial { Trial { plate, outcome: :stopped(stop) } }
 
+pub fn set_aside(plate: Plate) -> Trial {
+  Trial { plate, outcome: :set_aside(:failed(Failure { fault: :signal(11), last_line: "" })) }
+}
+
 pub fn tones_off_by(cents: Int) -> List<Pitch> {
   targets = small_plan().targets
   [targets[0] + cents * 100, targets[1]]

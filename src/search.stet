@@ -1,5 +1,5 @@
 // Chooses the next trial. It keeps no state of its own, so a resumed search loses nothing.
-import random
+import random { Rng }
 import ./plan { Plan, Plate }
 import ./proposals
 import ./space { Space }
@@ -30,7 +30,9 @@ pub fn choose(plan: Plan, history: [Trial], running: [Plate]) -> Choice? {
     every plate: Plate {
       if plan.allows(plate) and plan.is_on_steps(plate) {
         running.has(plate)
-          or history.any(trial => trial.plate == plate and trial.outcome is not :failed(_))
+          or history.any(
+            trial => trial.plate == plate and trial.outcome is :finished(_) | :stopped(_)
+          )
           or trials.is_forbidden(plan, history, plate)
       }
     }
@@ -48,25 +50,30 @@ pub fn choose(plan: Plan, history: [Trial], running: [Plate]) -> Choice? {
 
   // A retry is never cut short, since it has to show whether the failure repeats.
   claim if result is some(choice) and choice.may_be_cut_short {
-    every trial in history { trial.plate != choice.plate }
+    every trial in history {
+      trial.plate != choice.plate or trial.outcome is :set_aside(_)
+    }
   }
 
   room = Space.new(plan, history, running)
-  number = history.size + running.size
-  plate = try candidate(plan, history, room, number)
-  is_new = history.all(trial => trial.plate != plate)
+  number = trials.used(history) + running.size
+  is_bold = number % bold_interval == bold_interval / 2
+
+  // This counts the trials that were set aside, or a search that gave up on a few real crashes
+  // would draw the same plates each time that it was resumed.
+  var rng = random.stream(plan.seed, history.size + running.size)
+  plate = try candidate(plan, history, room, is_bold, edit rng)
+  is_new = history.all(trial => trial.plate != plate or trial.outcome is :set_aside(_))
   may_be_cut_short = is_new and number % full_run_interval != 0
   Choice { plate, may_be_cut_short, earlier_trials: history.size }
 }
 
-fn candidate(plan: Plan, history: [Trial], room: Space, number: Int) -> Plate? {
+fn candidate(plan: Plan, history: [Trial], room: Space, is_bold: Bool, edit rng: Rng) -> Plate? {
   claim if result is some(plate) { room.is_open(plan, plate) }
 
   for trial in history {
     if trial.outcome is :failed(_) and room.is_open(plan, trial.plate) { return trial.plate }
   }
 
-  var rng = random.stream(plan.seed, number)
-  is_bold = number % bold_interval == bold_interval / 2
   proposals.propose(plan, history, room, is_bold, edit rng) else room.find_open(plan)
 }

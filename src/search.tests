@@ -24,6 +24,12 @@ test "a failure isn't retried once a change to the plan has put it off the steps
   expect choose(changed, [failed(a)], []) is some(choice) and choice.plate != a
 }
 
+test "a plate whose trials were set aside is as new" {
+  plan = Plan { ..small_plan(), zones: [Zone { name: "top", thinnest: 200, thickest: 200 }] }
+  expect choose(plan, [samples.set_aside([200]), failed([1]), samples.set_aside([200])], [])
+    == Choice { plate: [200], may_be_cut_short: true, earlier_trials: 3 }
+}
+
 test "every plate is tried once, and then there are no more" (seed: Int) {
   plan = Plan { ..small_plan(), step: 45, seed }
   var history = List<Trial>(), full_runs = 0
@@ -94,6 +100,18 @@ test "a kill at a limit that has since been raised has no say in the choice" (
   }
 
   expect choose(plan, history, [])?.plate == choose(plan, without_kills, [])?.plate
+}
+
+test "which plates were set aside has no say in the choice" (pasts: Pasts, seed: Int) {
+  var history = List<Trial>(), elsewhere = List<Trial>()
+  for (past, offset) in pasts {
+    plate: Plate = [200 + Int(offset) % 201]
+    trial = finished(plate, plate[0] - 350)
+    history.push(if past is :finished { trial } else { samples.set_aside(plate) })
+    elsewhere.push(if past is :finished { trial } else { samples.set_aside([1]) })
+  }
+
+  expect choose(one_zone_plan(seed), history, []) == choose(one_zone_plan(seed), elsewhere, [])
 }
 
 type Top = Int where 200 <= it <= 400

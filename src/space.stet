@@ -12,7 +12,7 @@ pub type Space { pub readonly crashes: List<Plate>, taken: Set<Plate> }
 fn is_settled(trial: Trial, plan: Plan, rule: Cutoff?) -> Bool {
   match trial.outcome {
     :finished(_) => true
-    :failed(_) => false
+    :failed(_) | :set_aside(_) => false
     :stopped(:hopeless(forecast)) => rule is some(known) and known.is_hopeless(plan, forecast)
     :stopped(stop) => stop.breaks_a_limit(plan)
   }
@@ -22,8 +22,9 @@ pub fn Space.new(plan: Plan, history: [Trial], running: [Plate]) -> Space {
   claim result.crashes == trials.crashes(history)
   claim every plate in running { result.taken.has(plate) }
   claim every plate in result.taken {
-    running.has(plate)
-      or any trial in history { trial.plate == plate and trial.outcome is not :failed(_) }
+    running.has(plate) or any trial in history {
+      trial.plate == plate and trial.outcome is :finished(_) | :stopped(_)
+    }
   }
 
   rule = cutoff.learn(plan, history)

@@ -12,9 +12,10 @@ pub data Trial { plate: Plate, outcome: Outcome, is_in_doubt: Bool = false }
 pub Trial is Json
 
 pub type Outcome =
-  | finished(Finish)  // It ran to completion.
-  | failed(Failure)   // It fell over by itself.
-  | stopped(Stop)     // The tuner killed it.
+  | finished(Finish)    // It ran to completion.
+  | failed(Failure)     // It fell over by itself.
+  | stopped(Stop)       // The tuner killed it.
+  | set_aside(Trouble)  // Its trouble was put down to an outage, so it's as if it had never run.
 
 // `wander` says how far its estimates were from `tones`, at each stage of the run.
 pub data Finish { tones: List<Pitch>, wander: List<Interval> }
@@ -44,7 +45,7 @@ pub fn Outcome.trouble(self) -> Trouble? {
     :failed(failure) => :failed(failure)
     :stopped(:too_slow(limit)) => :too_slow(limit)
     :stopped(:too_large(limit)) => :too_large(limit)
-    :finished(_) | :stopped(:hopeless(_)) => none
+    :finished(_) | :stopped(:hopeless(_)) | :set_aside(_) => none
   }
 }
 
@@ -84,6 +85,9 @@ pub fn outcome_of(
 
   :failed(Failure { fault, last_line })
 }
+
+// How much of `max_trials` these have used up.
+pub fn used(trials: [Trial]) -> Size { trials.count(trial => trial.outcome is not :set_aside(_)) }
 
 // How far the trial's worst tone is from its target, if its plate could be recommended.
 fn Trial.miss(self, plan: Plan) -> Interval? {

@@ -47,7 +47,7 @@ pub fn run(
   claim never uses Runs.cut_hopeless_short except [Tuner.cut_hopeless_short]
   claim never uses exec.start except [Runs.start]
   claim never uses Tuner.record except [Tuner.watch_until_one_ends]
-  claim never uses results.save except [Tuner.record]
+  claim never uses results.save except [Tuner.save]
 
   // The earlier trials are kept, and what's returned has been saved.
   claim if succeeds { doubt.keeps(old history, result.1) }
@@ -94,10 +94,13 @@ fn Tuner.search(edit self) -> Ending {
   claim @history == old @history or any results.save(_, _, saved) returned _ { saved == @history }
 
   @save_map()
+
+  // A check today would say nothing about the simulator when those trials ran.
+  if doubt.is_too_much(@plan, @history) { @set_doubts_aside() }
   while not @is_on_target {
     @start_trials()
     if @runs.count() == 0 {
-      return if @history.size >= @plan.max_trials { :out_of_trials } else { :out_of_plates }
+      return if trials.used(@history) >= @plan.max_trials { :out_of_trials } else { :out_of_plates }
     }
 
     if not @watch_until_one_ends() { return :interrupted }
@@ -114,7 +117,7 @@ fn Tuner.start_trials(edit self) {
       and not trials.is_forbidden(plan, old @history, choice.plate)
   }
 
-  while @runs.count() < @plan.jobs and @history.size + @runs.count() < @plan.max_trials {
+  while @runs.count() < @plan.jobs and trials.used(@history) + @runs.count() < @plan.max_trials {
     choice = search.choose(@plan, @history, @runs.plates()) else return
     @runs.start(@plan, choice)
   }
@@ -199,13 +202,30 @@ fn Tuner.record(edit self, ended: Ended) {
 
   claim succeeds == (results.save returned _ and results.save_map returned _)
 
-  history = doubt.with_trial(@history, ended.choice, ended.outcome)
+  @save(doubt.with_trial(@history, ended.choice, ended.outcome))
+  io.print_error(report.latest_trial(@plan, @history))
+}
+
+fn Tuner.set_doubts_aside(edit self) {
+  // It's reported only once it's on disk and in map.txt.
+  claim before io.print_error(_) { Tuner.save returned _ }
+  claim before Tuner.save(_, saved) { saved == doubt.set_aside(old @history) }
+
+  count = doubt.count(@history)
+  @save(doubt.set_aside(@history))
+  io.print_error(report.outage(count))
+}
+
+// Makes this the history, first on disk and then in map.txt.
+fn Tuner.save(edit self, take history: List<Trial>) {
+  // No save loses a trial, sets aside one that isn't in doubt, or brings one back.
+  proved require doubt.keeps(@history, history)
+
   as_cleanup(() => results.save(@folder, @plan, history))
   @rule = cutoff.learn(@plan, history)
   @is_on_target = trials.meets_targets(@plan, history)
   @history = history
   as_cleanup(() => @save_map())
-  io.print_error(report.latest_trial(@plan, @history))
 }
 
 fn Tuner.save_map(self) {
