@@ -69,3 +69,8 @@ pub fn set_aside(history: [Trial]) -> List<Trial> {
     else => trial
   })
 }
+
+// The history once a check has ended.
+pub fn with_check(history: [Trial], choice: Choice, has_passed: Bool) -> List<Trial> {
+  if has_passed { cleared(history, choice.earlier_trials) } else { set_aside(history) }
+}

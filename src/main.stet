@@ -144,6 +144,7 @@ fn main() -> u8 {
       plan.Invalid(e) => "the plan has a mistake: {e.reason}"
       results.Unusable(e) => "can't go on from the folder's trials.json: {e.reason}"
       runs.CannotRun(e) => "can't run the simulator: {e.reason}"
+      tuner.Down(e) => "the simulator seems to be down: {report.trouble_text(e.last_trouble)}"
       io.Error(e) => "{e}"
     })
   }

@@ -136,7 +136,10 @@ test "a trial that succeeds on retry, or that's killed at the time limit, forbid
     expect result.stdout.ends_with(
       "1 finished, 0 cut short, 4 killed at a limit, 2 failed.\nRepeatable crashes: 0.\n"
     )
-    expect starts_of(Exec.calls, "top=2.20") == 2 and starts_of(Exec.calls, "top=2.30") == 2
+
+    // The search ends with a check, since the kills are in doubt.
+    expect result.stderr.count("check  top=2.20  passed\n") == 1
+    expect starts_of(Exec.calls, "top=2.20") == 3 and starts_of(Exec.calls, "top=2.30") == 2
   })
 }
 
@@ -376,7 +379,7 @@ test "a trial that couldn't be saved isn't on the map of an interrupted search" 
 
 test "whatever fails, no reported trial is lost, and the search can be completed" with scenarios {
   with_tool(() => {
-    write_plan("2.2", `"jobs": 2, "crash_radius_mm": 0`)
+    write_plan("2.2", `"jobs": 2, "crash_radius_mm": 0, "check_after": 0`)
     Exec.register("sim", steady(110, estimates: 1))
     Exec.register("sim", steady(105, estimates: 2), ["top=2.10"])
     first = simulate(() => run_command(tune_command))
@@ -576,6 +579,163 @@ test "resuming sets nothing aside with too little doubt, or with check_after at 
     write_old_folder([210, 210])
     Exec.register("sim", steady(98))
     expect run_command(tune_command).stdout.ends_with("2 failed.\nRepeatable crashes: 1.\n")
+  })
+}
+
+// It fails as a simulator does when its license server is down.
+fn unlicensed(after: Duration = 100ms) -> Script {
+  Script { steps: [:sleep(after), :stderr("no license\n")], code: 1 }
+}
+
+const no_license = "failed (exit code 1: no license)"
+const down = "platetune: the simulator seems to be down: {no_license}"
+
+// The reports, without the plates of the trials.
+fn events_in(stderr: Str) -> List<Text> {
+  stderr.lines().map(line => {
+    (number, rest) = line.cut_text("  top=")
+    if line.starts_with("trial ") and rest is some(more) { "{number}{more[5..]}" } else { "{line}" }
+  })
+}
+
+test "a crash stands if the last check passes, whose tones count for nothing" with scenarios {
+  with_tool(() => {
+    write_plan("2.1", `"jobs": 1, "crash_radius_mm": 0, "max_trials": ` + each("3", "200"))
+    write_old_folder([])
+    Exec.register("sim", crashing(), ["top=2.10"])
+    Exec.register("sim", steady(100), ["top=2.00"])
+    result = run_command(tune_command)
+    expect result.stderr.lines()[3] == "check  top=2.00  passed" and Exec.calls.size == 3
+    expect result.exit_code == 1 and result.stdout.contains("tap     98.0 Hz")
+    expect result.stdout.ends_with(
+      "1 finished, 0 cut short, 0 killed at a limit, 2 failed.\nRepeatable crashes: 1.\n"
+    )
+
+    // Nothing is in doubt any more.
+    expect run_command(tune_command).stdout == result.stdout and Exec.calls.size == 3
+  })
+}
+
+test "there's no last check with check_after at 0, or with the only finished plate forbidden"
+    with scenarios {
+  with_tool(() => {
+    write_plan("2.1", each(`"check_after": 0, "crash_radius_mm": 0`, `"crash_radius_mm": 0.1`))
+    write_old_folder([])
+    Exec.register("sim", crashing())
+    result = run_command(tune_command)
+    expect result.exit_code == 1 and result.stdout.ends_with("Repeatable crashes: 1.\n")
+    expect starts_of(Exec.calls, "top=2.00") == 0
+  })
+}
+
+test "no trial starts during a check, which is made again if enough fail meanwhile" with scenarios {
+  with_tool(() => {
+    write_plan("4", `"jobs": 3, "check_after": 1, "max_trials": 5`)
+    write_old_folder([])
+    for script in [unlicensed(), unlicensed(after: 1s), steady(105, estimates: 15)] {
+      Exec.register_once("sim", script)
+    }
+
+    for script in [steady(98, estimates: 20), steady(98), steady(106)] {
+      Exec.register_once("sim", script)
+    }
+
+    expect events_in(run_command(tune_command).stderr)[1..] == [
+      "trial 2 {no_license}",
+      "trial 3 {no_license}",
+      "trial 4 84.5 cents off",
+      "check  top=2.00  passed",
+      "check  top=2.00  passed",
+      "trial 5 100.9 cents off",
+      "max_trials is used up, so raise it to go on",
+    ]
+  })
+}
+
+test "a check that doesn't pass sets aside the doubts, and the trouble that follows"
+    with scenarios {
+  with_tool(() => {
+    write_plan("4", `"jobs": 3, "check_after": 1, "max_rechecks": 0`)
+    write_old_folder([])
+    for script in [unlicensed(), steady(105, estimates: 15), hanging(), unlicensed()] {
+      Exec.register_once("sim", script)
+    }
+
+    result = run_command(tune_command)
+    expect result.exit_code == 2 and result.stdout.is_empty() and Exec.calls.size == 4
+    expect events_in(result.stderr)[1..] == [
+      "trial 2 {no_license}",
+      "check  top=2.00  {no_license}",
+      "outage: 1 trial set aside",
+      "trial 3 84.5 cents off",
+      "trial 4 killed at the time limit",
+      "outage: 1 trial set aside",
+      "platetune: the simulator seems to be down: killed at the time limit",
+    ]
+
+    shown = run_command("show plan.json out").stdout
+    expect read_file("out/map.txt") == shown
+      and shown.ends_with(
+        "2 finished, 0 cut short, 0 killed at a limit, 0 failed.\nRepeatable crashes: 0.\n"
+          + "Set aside in outages: 2.\n"
+      )
+  })
+}
+
+test "with nothing to check with, it sets the doubts aside and stops" with scenarios {
+  with_tool(() => {
+    write_plan("4", `"jobs": 1, "crash_radius_mm": 0, "max_trials": ` + each("10", "200"))
+    Exec.register("sim", unlicensed())
+    result = run_command(tune_command)
+    expect result.exit_code == 2 and result.stdout.is_empty() and Exec.calls.size == 10
+    expect result.stderr.ends_with("outage: 10 trials set aside\n{down}\n")
+    expect run_command("show plan.json out").stdout.ends_with(
+      "0 finished, 0 cut short, 0 killed at a limit, 0 failed.\nRepeatable crashes: 0.\n"
+        + "Set aside in outages: 10.\n"
+    )
+
+    // If those were real crashes, another run has a chance of missing them.
+    expect run_command(tune_command).exit_code == 2 and Exec.calls[10..] != Exec.calls[..10]
+  })
+}
+
+test "a running trial can supply the plate to check with" with scenarios {
+  with_tool(() => {
+    write_plan("2.1", `"jobs": 2, "check_after": 1`)
+    Exec.register_once("sim", unlicensed(), ["top=2.10"])
+    Exec.register("sim", steady(100), ["top=2.10"])
+    Exec.register("sim", steady(98), ["top=2.00"])
+    expect events_in(run_command(tune_command).stderr) == [
+      "trial 1 {no_license}",
+      "trial 2 35.0 cents off, the best so far",
+      "check  top=2.00  passed",
+      "trial 3 0.0 cents off, the best so far",
+      "the targets are met",
+    ]
+  })
+}
+
+test "a check is never cut short" with scenarios {
+  with_tool(() => {
+    write_plan("4", `"jobs": 1, "max_trials": 6`)
+    for script in List.filled(5, steady(102)) + [unlicensed(), steady(150, estimates: 50)] {
+      Exec.register_once("sim", script)
+    }
+
+    expect run_command(tune_command).stderr.contains("  passed\n") and Exec.signals.is_empty()
+  })
+}
+
+test "a signal that also kills a check begins no outage" with scenarios {
+  with_tool(() => {
+    write_plan("2.1", `"max_trials": 2`)
+    write_old_folder([210])
+    Exec.register("sim", Script { steps: [:sleep(1s)], code: 143 })
+    tuner = start_command(tune_command)
+    scenarios.wait(each(999ms, 1s, 1001ms, 1040ms))
+    tuner.signal(:term)
+    expect tuner.wait_for_exit(1s) == 143 and Exec.calls == [["sim", "top=2.00"]]
+    expect tuner.stdout().ends_with("1 failed.\nRepeatable crashes: 0.\n")
   })
 }
 

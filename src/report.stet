@@ -54,6 +54,11 @@ pub fn latest_trial(plan: Plan, history: [Trial]) -> Text {
   "trial {history.size}  {plan.arguments(trial.plate).join(" ")}  {ending}"
 }
 
+// There's no trouble if it passed.
+pub fn check(plan: Plan, plate: [Thickness], trouble: Trouble?) -> Text {
+  "check  {plan.arguments(plate).join(" ")}  {trouble.map(trouble_text) else "passed"}"
+}
+
 pub fn outage(count: Size) -> Text { "outage: {count.with_noun("trial", "trials")} set aside" }
 
 // The thickness of the zone that has this mark, or nothing outside the plate.

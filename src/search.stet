@@ -1,4 +1,4 @@
-// Chooses the next trial. It keeps no state of its own, so a resumed search loses nothing.
+// Chooses the next trial or check. It keeps no state of its own, so a resumed search loses nothing.
 import random { Rng }
 import ./plan { Plan, Plate }
 import ./proposals
@@ -14,14 +14,21 @@ const full_run_interval = 10
 const bold_interval = 10
 
 // `earlier_trials` is how many trials had ended when it was chosen.
-pub data Choice { plate: Plate, may_be_cut_short: Bool, earlier_trials: Size }
+pub data Choice {
+  plate: Plate,
+  may_be_cut_short: Bool,
+  earlier_trials: Size,
+  is_check: Bool = false,
+}
 
 // Returns none if there's no plate left to try.
 pub fn choose(plan: Plan, history: [Trial], running: [Plate]) -> Choice? {
   claim if result is some(choice) { plan.allows(choice.plate) and plan.is_on_steps(choice.plate) }
   claim if result is some(choice) { not trials.is_forbidden(plan, history, choice.plate) }
   claim if result is some(choice) { not running.has(choice.plate) }
-  claim if result is some(choice) { choice.earlier_trials == history.size }
+  claim if result is some(choice) {
+    choice.earlier_trials == history.size and not choice.is_check
+  }
 
   // It gives up only once every plate has been tried, is running or is near a repeatable crash.
   claim if result is none
@@ -76,4 +83,37 @@ fn candidate(plan: Plan, history: [Trial], room: Space, is_bold: Bool, edit rng:
   }
 
   proposals.propose(plan, history, room, is_bold, edit rng) else room.find_open(plan)
+}
+
+// The best finished plate that may still be simulated, if there is one.
+pub fn choose_check(plan: Plan, history: [Trial]) -> Choice? {
+  claim if result is some(choice) {
+    choice.is_check and not choice.may_be_cut_short and choice.earlier_trials == history.size
+  }
+
+  claim if result is some(choice) {
+    any trial in history {
+      trial.plate == choice.plate and can_check_with(plan, history, trial)
+    }
+  }
+
+  claim every trial in history {
+    if can_check_with(plan, history, trial) { result is not none }
+  }
+
+  crashes = trials.crashes(history)
+  usable = history.filter(trial => {
+    not crashes.any(crash => trials.is_near(trial.plate, crash, plan.crash_radius))
+  })
+
+  plate = usable[(try trials.best(plan, usable)).index].plate
+  Choice { plate, may_be_cut_short: false, earlier_trials: history.size, is_check: true }
+}
+
+spec fn can_check_with(plan: Plan, history: [Trial], trial: Trial) -> Bool {
+  trial.outcome is :finished(finish)
+    and finish.tones.size == plan.targets.size
+    and plan.allows(trial.plate)
+    and plan.is_on_steps(trial.plate)
+    and not trials.is_forbidden(plan, history, trial.plate)
 }

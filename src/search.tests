@@ -30,6 +30,14 @@ test "a plate whose trials were set aside is as new" {
     == Choice { plate: [200], may_be_cut_short: true, earlier_trials: 3 }
 }
 
+test "a check is of the best finished plate that's allowed, on her steps and not forbidden" {
+  crash = List.filled(2, failed([260, 300]))
+  unusable = crash + [finished(a, 1), finished([150, 300], 2), finished([201, 250], 3)]
+  expect choose_check(small_plan(), unusable) is none
+  expect choose_check(small_plan(), unusable + [finished([200, 250], 9), finished([300, 400], -8)])
+    == Choice { plate: [300, 400], may_be_cut_short: false, earlier_trials: 7, is_check: true }
+}
+
 test "every plate is tried once, and then there are no more" (seed: Int) {
   plan = Plan { ..small_plan(), step: 45, seed }
   var history = List<Trial>(), full_runs = 0

@@ -5,12 +5,13 @@ import sockets { SignalQueue }
 import tasks
 import ./cutoff { Cutoff }
 import ./doubt
+import ./health { Health }
 import ./plan { Plan }
 import ./report
 import ./results
 import ./runs { Ended, Runs }
 import ./search
-import ./trials { Trial }
+import ./trials { Trial, Trouble }
 
 pub table Ending | message: Str {
   on_target      | "the targets are met"
@@ -18,6 +19,8 @@ pub table Ending | message: Str {
   out_of_plates  | "every plate has been tried or is forbidden"
   interrupted    | "interrupted, so run the same command to go on"
 }
+
+pub data Down { last_trouble: Trouble }
 
 // A signal that's sent to the tuner and its simulators can be noticed this long after they've died.
 const signal_lag = 50ms
@@ -28,6 +31,7 @@ type Tuner {
   signals: read SignalQueue,
   history: List<Trial>,
   runs: Runs,
+  health: Health,
   rule: Cutoff?,
   is_on_target: Bool,
 }
@@ -43,10 +47,11 @@ pub fn run(
   signals: SignalQueue,
 ) -> (Ending, List<Trial>) {
   // There's no way around the claims on these methods.
-  claim never uses Runs.start except [Tuner.start_trials]
+  claim never uses Runs.start except [Tuner.start_trials, Tuner.start_check]
   claim never uses Runs.cut_hopeless_short except [Tuner.cut_hopeless_short]
   claim never uses exec.start except [Runs.start]
   claim never uses Tuner.record except [Tuner.watch_until_one_ends]
+  claim never uses Tuner.record_check except [Tuner.watch_until_one_ends]
   claim never uses results.save except [Tuner.save]
 
   // The earlier trials are kept, and what's returned has been saved.
@@ -74,7 +79,17 @@ pub fn run(
 
   rule = cutoff.learn(plan, history)
   is_on_target = trials.meets_targets(plan, history)
-  var tuner = Tuner { plan, folder, signals, history, runs: Runs.new(), rule, is_on_target }
+  var tuner = Tuner {
+    plan,
+    folder,
+    signals,
+    history,
+    runs: Runs.new(),
+    health: Health.new(),
+    rule,
+    is_on_target,
+  }
+
   ending = tuner.search() catch e {
     // A signal also makes the file calls fail, which isn't worth reporting.
     if not is_interrupted() {
@@ -98,15 +113,36 @@ fn Tuner.search(edit self) -> Ending {
   // A check today would say nothing about the simulator when those trials ran.
   if doubt.is_too_much(@plan, @history) { @set_doubts_aside() }
   while not @is_on_target {
-    @start_trials()
-    if @runs.count() == 0 {
-      return if trials.used(@history) >= @plan.max_trials { :out_of_trials } else { :out_of_plates }
+    if @health.phase is :searching {
+      @start_trials()
+      if @runs.count() == 0 {
+        if not @needs_last_check() { return @what_ran_out() }
+        @health.call_for_check()
+      }
     }
 
+    if @health.is_check_due() { @start_check() }
+    if @runs.count() == 0 { @give_up() }
     if not @watch_until_one_ends() { return :interrupted }
   }
 
   :on_target
+}
+
+fn Tuner.needs_last_check(self) -> Bool {
+  @plan.check_after > 0
+    and doubt.count(@history) > 0
+    and search.choose_check(@plan, @history) is not none
+}
+
+fn Tuner.what_ran_out(self) -> Ending {
+  if trials.used(@history) >= @plan.max_trials { :out_of_trials } else { :out_of_plates }
+}
+
+// There are doubts left only if there was no plate to check with.
+fn Tuner.give_up(edit self) {
+  if doubt.count(@history) > 0 { @set_doubts_aside() }
+  fail Down { last_trouble: @health.last_trouble else panic("only trouble stops a search") }
 }
 
 fn Tuner.start_trials(edit self) {
@@ -123,6 +159,22 @@ fn Tuner.start_trials(edit self) {
   }
 }
 
+// A job is always free for it, since nothing has started in place of the run that made it due.
+fn Tuner.start_check(edit self) {
+  claim before Runs.start(_, plan, choice) {
+    plan == old @plan
+      and plan.allows(choice.plate)
+      and plan.is_on_steps(choice.plate)
+      and not trials.is_forbidden(plan, old @history, choice.plate)
+      and choice.is_check
+      and not choice.may_be_cut_short
+  }
+
+  choice = search.choose_check(@plan, @history) else return
+  @runs.start(@plan, choice)
+  @health.begin_check()
+}
+
 // A claim can name this, but not the call inside it.
 fn is_interrupted() -> Bool { tasks.is_canceled() }
 
@@ -136,9 +188,17 @@ fn Tuner.watch_until_one_ends(edit self) -> Bool {
     after Runs.wait(_, _) returned _ { last is_interrupted() returned false }
   }
 
-  // What's recorded is the trial that has just ended.
+  claim before Tuner.record_check(_, _) {
+    after Runs.wait(_, _) returned _ { last is_interrupted() returned false }
+  }
+
+  // What's recorded is the run that has just ended, and a check is never taken for a trial.
   claim before Tuner.record(_, trial) {
-    any Runs.next_ended(_, _) returned ended { ended == trial }
+    not trial.choice.is_check and any Runs.next_ended(_, _) returned ended { ended == trial }
+  }
+
+  claim before Tuner.record_check(_, check) {
+    check.choice.is_check and any Runs.next_ended(_, _) returned ended { ended == check }
   }
 
   // No trial is judged while one that has ended is waiting to be recorded.
@@ -146,8 +206,8 @@ fn Tuner.watch_until_one_ends(edit self) -> Bool {
     after Runs.wait(_, _) returned _ { last Runs.next_ended(_, _) returned none }
   }
 
-  count = @history.size
-  while @history.size == count {
+  var has_one_ended = false
+  while not has_one_ended {
     @runs.wait(@signals)
     heard_at = Clock.monotonic()
     while @runs.next_ended(@plan) is some(ended) {
@@ -155,7 +215,8 @@ fn Tuner.watch_until_one_ends(edit self) -> Bool {
       // count.
       if ended.outcome is :failed(_) { _ = tasks.sleep(heard_at + signal_lag - Clock.monotonic()) }
       if is_interrupted() { return false }
-      @record(ended)
+      if ended.choice.is_check { @record_check(ended) } else { @record(ended) }
+      has_one_ended = true
     }
 
     if is_interrupted() { return false }
@@ -178,7 +239,8 @@ fn Tuner.record(edit self, ended: Ended) {
   // A trial is reported only once it's safely on disk, with all those before it.
   claim before io.print_error(_) { io.save returned _ }
   claim before results.save(folder, _, saved) {
-    folder == old @folder and saved == doubt.with_trial(old @history, ended.choice, ended.outcome)
+    folder == old @folder
+      and saved == doubt.with_trial(old @history, ended.choice, (old @health).judge(ended.outcome))
   }
 
   claim before io.print_error(line) {
@@ -195,15 +257,30 @@ fn Tuner.record(edit self, ended: Ended) {
   // The map is drawn from the history even after a failure, so that holds only what's been saved.
   claim @history
     == if results.save returned _ {
-      doubt.with_trial(old @history, ended.choice, ended.outcome)
+      doubt.with_trial(old @history, ended.choice, (old @health).judge(ended.outcome))
     } else {
       old @history
     }
 
   claim succeeds == (results.save returned _ and results.save_map returned _)
 
-  @save(doubt.with_trial(@history, ended.choice, ended.outcome))
+  outcome = @health.judge(ended.outcome)
+  @save(doubt.with_trial(@history, ended.choice, outcome))
+  @health.note_trial(@plan, @history, ended.outcome.trouble())
   io.print_error(report.latest_trial(@plan, @history))
+  if outcome is :set_aside(_) { io.print_error(report.outage(1)) }
+}
+
+fn Tuner.record_check(edit self, ended: Ended) {
+  // It's reported only once what follows from it is on disk and in map.txt.
+  claim before io.print_error(_) { Tuner.save returned _ }
+
+  trouble = ended.outcome.trouble()
+  count = doubt.count(@history)
+  @save(doubt.with_check(@history, ended.choice, has_passed: trouble is none))
+  @health.note_check(@plan, @history, trouble)
+  io.print_error(report.check(@plan, ended.choice.plate, trouble))
+  if trouble is not none and count > 0 { io.print_error(report.outage(count)) }
 }
 
 fn Tuner.set_doubts_aside(edit self) {

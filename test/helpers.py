@@ -78,5 +78,5 @@ for index, helper in enumerate(["yes", "while true; do seq 5000; sleep 0.05; don
 # There's no second for a trial that leaves nothing running, or that has failed.
 for name, simulator in ("prompt", "print('final tap=102')"), ("prompt_failure", "daemon(); sys.exit(3)"):
     began = time.monotonic()
-    expect_end(start(name, simulator, max_trials=10, crash_radius_mm=0), 1, "trial 10 ")
+    expect_end(start(name, simulator, max_trials=10, crash_radius_mm=0, check_after=0), 1, "trial 10 ")
     assert time.monotonic() - began < 9
