@@ -8,13 +8,21 @@ pub type Phase =
   | searching
   | check_due  // The check starts as soon as there's a plate for it.
   | checking
-  | giving_up  // It's an outage, and the search ends once the running trials have.
+  | awaiting_recheck(MonotonicTime)
+  | rechecking
+  | giving_up  // No rechecks are left, so the search ends once the running trials have.
 
-pub type Health { pub readonly phase: Phase, pub readonly last_trouble: Trouble? }
+pub type Health {
+  pub readonly phase: Phase,
+  pub readonly rechecks: Size,
+  pub readonly last_trouble: Trouble?,
+}
 
-pub fn Health.new() -> Health { Health { phase: :searching, last_trouble: none } }
+pub fn Health.new() -> Health {
+  Health { phase: :searching, rechecks: 0, last_trouble: none }
+}
 
-pub fn Health.is_outage(self) -> Bool { @phase is :giving_up }
+pub fn Health.is_outage(self) -> Bool { @phase is :awaiting_recheck(_) | :rechecking | :giving_up }
 
 // What goes down for a trial that has just ended in this way.
 pub fn Health.judge(self, outcome: Outcome) -> Outcome {
@@ -29,16 +37,37 @@ pub fn Health.note_trial(edit self, plan: Plan, history: [Trial], trouble: Troub
 
 pub fn Health.call_for_check(edit self) { @phase = :check_due }
 
-pub fn Health.is_check_due(self) -> Bool { @phase is :check_due }
+pub fn Health.recheck_time(self) -> MonotonicTime? {
+  if @phase is :awaiting_recheck(at) { at } else { none }
+}
 
-pub fn Health.begin_check(edit self) { @phase = :checking }
+pub fn Health.is_recheck_due(self, now: MonotonicTime) -> Bool {
+  @recheck_time() is some(at) and now >= at
+}
+
+pub fn Health.begin_check(edit self) {
+  if @is_outage() {
+    @phase = :rechecking
+    @rechecks += 1
+  } else {
+    @phase = :checking
+  }
+}
 
 // `history` is as the check has left it. There's no trouble if it passed.
-pub fn Health.note_check(edit self, plan: Plan, history: [Trial], trouble: Trouble?) {
+pub fn Health.note_check(
+  edit self,
+  plan: Plan,
+  history: [Trial],
+  trouble: Trouble?,
+  now: MonotonicTime,
+) {
   @last_trouble = trouble else @last_trouble
   @phase = if trouble is none {
     // A check says nothing for the trials that ended while it ran.
     if doubt.is_too_much(plan, history) { :check_due } else { :searching }
+  } else if @rechecks < plan.max_rechecks {
+    :awaiting_recheck(now + plan.recheck_time)
   } else {
     :giving_up
   }

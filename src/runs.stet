@@ -106,11 +106,12 @@ pub fn Runs.start(edit self, plan: Plan, choice: Choice) {
   @by_plate[choice.plate] = Run { choice, terminal, transcript, deadline }
 }
 
-// Waits until some simulator has written or ended, it's time to check their limits, or the task is
-// canceled. Then takes in what they have printed. After a Ctrl-Z, it returns only once it's
-// resumed.
-pub fn Runs.wait(edit self, signals: SignalQueue) {
+// Waits until some simulator has written or ended, it's time to check their limits, the task is
+// canceled, or it's `wake_at`. Then takes in what they have printed. After a Ctrl-Z, it returns
+// only once it's resumed.
+pub fn Runs.wait(edit self, signals: SignalQueue, wake_at: MonotonicTime?) {
   var until = @next_check, terminals = List<exec.Awaited>()
+  if wake_at is some(time) { until = min(until, time) }
   for _, run in @by_plate {
     if run.deadline is some(deadline) { until = min(until, deadline) }
     terminals.push(:readable(run.terminal.reader.id()))

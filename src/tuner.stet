@@ -50,8 +50,8 @@ pub fn run(
   claim never uses Runs.start except [Tuner.start_trials, Tuner.start_check]
   claim never uses Runs.cut_hopeless_short except [Tuner.cut_hopeless_short]
   claim never uses exec.start except [Runs.start]
-  claim never uses Tuner.record except [Tuner.watch_until_one_ends]
-  claim never uses Tuner.record_check except [Tuner.watch_until_one_ends]
+  claim never uses Tuner.record except [Tuner.watch]
+  claim never uses Tuner.record_check except [Tuner.watch]
   claim never uses results.save except [Tuner.save]
 
   // The earlier trials are kept, and what's returned has been saved.
@@ -121,9 +121,9 @@ fn Tuner.search(edit self) -> Ending {
       }
     }
 
-    if @health.is_check_due() { @start_check() }
-    if @runs.count() == 0 { @give_up() }
-    if not @watch_until_one_ends() { return :interrupted }
+    if @health.phase is :check_due or @is_recheck_due() { @start_check() }
+    if @runs.count() == 0 and @health.recheck_time() is none { @give_up() }
+    if not @watch() { return :interrupted }
   }
 
   :on_target
@@ -134,6 +134,8 @@ fn Tuner.needs_last_check(self) -> Bool {
     and doubt.count(@history) > 0
     and search.choose_check(@plan, @history) is not none
 }
+
+fn Tuner.is_recheck_due(self) -> Bool { @health.is_recheck_due(Clock.monotonic()) }
 
 fn Tuner.what_ran_out(self) -> Ending {
   if trials.used(@history) >= @plan.max_trials { :out_of_trials } else { :out_of_plates }
@@ -170,7 +172,14 @@ fn Tuner.start_check(edit self) {
       and not choice.may_be_cut_short
   }
 
-  choice = search.choose_check(@plan, @history) else return
+  choice = search.choose_check(@plan, @history) else {
+    if @health.is_outage() {
+      panic("an outage forbids no plate, so the first check's still qualifies")
+    }
+
+    return
+  }
+
   @runs.start(@plan, choice)
   @health.begin_check()
 }
@@ -178,18 +187,18 @@ fn Tuner.start_check(edit self) {
 // A claim can name this, but not the call inside it.
 fn is_interrupted() -> Bool { tasks.is_canceled() }
 
-// Returns false if it was interrupted first.
-fn Tuner.watch_until_one_ends(edit self) -> Bool {
+// Watches until a run has ended or a recheck is due. Returns false if it was interrupted first.
+fn Tuner.watch(edit self) -> Bool {
   claim doubt.keeps(old @history, @history)
   claim @history == old @history or any results.save(_, _, saved) returned _ { saved == @history }
 
   // Nothing is recorded without a look for a signal since the simulators were last heard from.
   claim before Tuner.record(_, _) {
-    after Runs.wait(_, _) returned _ { last is_interrupted() returned false }
+    after Runs.wait(_, _, _) returned _ { last is_interrupted() returned false }
   }
 
   claim before Tuner.record_check(_, _) {
-    after Runs.wait(_, _) returned _ { last is_interrupted() returned false }
+    after Runs.wait(_, _, _) returned _ { last is_interrupted() returned false }
   }
 
   // What's recorded is the run that has just ended, and a check is never taken for a trial.
@@ -203,12 +212,12 @@ fn Tuner.watch_until_one_ends(edit self) -> Bool {
 
   // No trial is judged while one that has ended is waiting to be recorded.
   claim before Tuner.cut_hopeless_short(_) {
-    after Runs.wait(_, _) returned _ { last Runs.next_ended(_, _) returned none }
+    after Runs.wait(_, _, _) returned _ { last Runs.next_ended(_, _) returned none }
   }
 
   var has_one_ended = false
-  while not has_one_ended {
-    @runs.wait(@signals)
+  while not has_one_ended and not @is_recheck_due() {
+    @runs.wait(@signals, @health.recheck_time())
     heard_at = Clock.monotonic()
     while @runs.next_ended(@plan) is some(ended) {
       // A signal may have reached the simulators too, as at a shutdown, and then their deaths don't
@@ -278,7 +287,7 @@ fn Tuner.record_check(edit self, ended: Ended) {
   trouble = ended.outcome.trouble()
   count = doubt.count(@history)
   @save(doubt.with_check(@history, ended.choice, has_passed: trouble is none))
-  @health.note_check(@plan, @history, trouble)
+  @health.note_check(@plan, @history, trouble, Clock.monotonic())
   io.print_error(report.check(@plan, ended.choice.plate, trouble))
   if trouble is not none and count > 0 { io.print_error(report.outage(count)) }
 }
