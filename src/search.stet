@@ -97,8 +97,16 @@ pub fn choose_check(plan: Plan, history: [Trial]) -> Choice? {
     }
   }
 
-  claim every trial in history {
-    if can_check_with(plan, history, trial) { result is not none }
+  // There's one whenever any trial qualifies, and none that qualifies came nearer to the targets.
+  claim every other in history {
+    if can_check_with(plan, history, other) and other.outcome is :finished(rival) {
+      result is some(choice) and any trial in history {
+        trial.plate == choice.plate
+          and trial.outcome is :finished(finish)
+          and finish.tones.size == plan.targets.size
+          and plan.miss(finish.tones) <= plan.miss(rival.tones)
+      }
+    }
   }
 
   crashes = trials.crashes(history)

@@ -120,6 +120,12 @@ pub fn best(plan: Plan, trials: [Trial]) -> Best? {
     }
   }
 
+  claim if result is some(chosen) {
+    every i in 0..chosen.index {
+      if trials[i].miss(plan) is some(miss) { miss > chosen.miss }
+    }
+  }
+
   var leader: Best? = none
   for index, trial in trials {
     miss = trial.miss(plan) else continue

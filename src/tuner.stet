@@ -6,7 +6,7 @@ import tasks
 import ./cutoff { Cutoff }
 import ./doubt
 import ./health { Health }
-import ./plan { Plan }
+import ./plan { Plan, Plate }
 import ./report
 import ./results
 import ./runs { Ended, Runs }
@@ -61,6 +61,11 @@ pub fn run(
   }
 
   claim if succeeds and result.0 is :on_target { trials.meets_targets(plan, result.1) }
+
+  // A trial that's set aside never uses up one of max_trials.
+  claim if succeeds and result.0 is :out_of_trials {
+    result.1.count(trial => trial.outcome is not :set_aside(_)) >= plan.max_trials
+  }
 
   // Each map is for this plan and for saved trials, and there's one before any simulator starts.
   claim before results.save_map(_, map) {
@@ -245,33 +250,20 @@ fn Tuner.cut_hopeless_short(edit self) {
 }
 
 fn Tuner.record(edit self, ended: Ended) {
-  // A trial is reported only once it's safely on disk, with all those before it.
-  claim before io.print_error(_) { io.save returned _ }
-  claim before results.save(folder, _, saved) {
-    folder == old @folder
-      and saved == doubt.with_trial(old @history, ended.choice, (old @health).judge(ended.outcome))
+  // A trial is reported only once it's safely on disk, with all those before it, and in map.txt.
+  claim before io.print_error(_) { io.save returned _ and Tuner.save returned _ }
+  claim before Tuner.save(_, saved) {
+    saved == doubt.with_trial(old @history, ended.choice, (old @health).judge(ended.outcome))
   }
 
   claim before io.print_error(line) {
-    any results.save(_, _, saved) returned _ { line == report.latest_trial(old @plan, saved) }
-  }
-
-  // By then it's in map.txt too, and it's never there before it has been saved.
-  claim before io.print_error(_) { results.save_map returned _ }
-  claim before results.save_map(folder, map) {
-    folder == old @folder
-      and any results.save(_, _, saved) returned _ { map == report.thickness_map(old @plan, saved) }
-  }
-
-  // The map is drawn from the history even after a failure, so that holds only what's been saved.
-  claim @history
-    == if results.save returned _ {
-      doubt.with_trial(old @history, ended.choice, (old @health).judge(ended.outcome))
-    } else {
-      old @history
+    any results.save(_, _, saved) returned _ {
+      line == report.latest_trial(old @plan, saved)
+        or (line == report.outage(1) and saved.last()?.outcome is some(:set_aside(_)))
     }
+  }
 
-  claim succeeds == (results.save returned _ and results.save_map returned _)
+  claim succeeds == (Tuner.save returned _)
 
   outcome = @health.judge(ended.outcome)
   @save(doubt.with_trial(@history, ended.choice, outcome))
@@ -283,6 +275,13 @@ fn Tuner.record(edit self, ended: Ended) {
 fn Tuner.record_check(edit self, ended: Ended) {
   // It's reported only once what follows from it is on disk and in map.txt.
   claim before io.print_error(_) { Tuner.save returned _ }
+
+  // A check is no trial. It never changes the plate to carve, and never makes a crash.
+  claim @history.size == (old @history).size
+  claim trials.best(@plan, @history) == trials.best(@plan, old @history)
+  claim every plate: Plate {
+    if trials.is_crash(@history, plate) { trials.is_crash(old @history, plate) }
+  }
 
   trouble = ended.outcome.trouble()
   count = doubt.count(@history)
@@ -306,6 +305,17 @@ fn Tuner.set_doubts_aside(edit self) {
 fn Tuner.save(edit self, take history: List<Trial>) {
   // No save loses a trial, sets aside one that isn't in doubt, or brings one back.
   proved require doubt.keeps(@history, history)
+  claim before results.save(folder, _, saved) { folder == old @folder and saved == old history }
+
+  // Nothing is in map.txt before it has been saved.
+  claim before results.save_map(folder, map) {
+    folder == old @folder
+      and any results.save(_, _, saved) returned _ { map == report.thickness_map(old @plan, saved) }
+  }
+
+  // The map is drawn from the history even after a failure, so that holds only what's been saved.
+  claim @history == if results.save returned _ { old history } else { old @history }
+  claim succeeds == (results.save returned _ and results.save_map returned _)
 
   as_cleanup(() => results.save(@folder, @plan, history))
   @rule = cutoff.learn(@plan, history)
