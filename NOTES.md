@@ -5,6 +5,10 @@
   does, since it started after they ended. So a crash from the first moments of an outage stands if
   the tuner was stopped just then. The alternative is to set every doubt aside on resuming, which
   would retry a real crash after each restart.
+- **Is it enough that an old folder recovers only what came after its last finished trial?** With several
+  jobs, a trial that began before the outage can finish after its first failures, and those then stand.
+  Ruining the example with the old version left 19 standing and 162 set aside, and the resumed search
+  still met its targets. Old folders don't say when trials started. A new folder is the only full cure.
 
 ## Rules that must always hold
 1. The plate I'm told to carve, on the screen or in map.txt, was simulated to the end, is within my

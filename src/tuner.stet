@@ -276,6 +276,10 @@ fn Tuner.record_check(edit self, ended: Ended) {
   // It's reported only once what follows from it is on disk and in map.txt.
   claim before io.print_error(_) { Tuner.save returned _ }
 
+  claim before Tuner.save(_, saved) {
+    saved == doubt.with_check(old @history, ended.choice, ended.outcome.trouble() is none)
+  }
+
   // A check is no trial. It never changes the plate to carve, and never makes a crash.
   claim @history.size == (old @history).size
   claim trials.best(@plan, @history) == trials.best(@plan, old @history)
