@@ -264,6 +264,7 @@ fn Tuner.record(edit self, ended: Ended) {
   }
 
   claim succeeds == (Tuner.save returned _)
+  claim doubt.keeps(old @history, @history)
 
   outcome = @health.judge(ended.outcome)
   @save(doubt.with_trial(@history, ended.choice, outcome))
@@ -281,7 +282,7 @@ fn Tuner.record_check(edit self, ended: Ended) {
   }
 
   // A check is no trial. It never changes the plate to carve, and never makes a crash.
-  claim @history.size == (old @history).size
+  claim @history.size == (old @history).size and doubt.keeps(old @history, @history)
   claim trials.best(@plan, @history) == trials.best(@plan, old @history)
   claim every plate: Plate {
     if trials.is_crash(@history, plate) { trials.is_crash(old @history, plate) }
