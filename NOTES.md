@@ -1,14 +1,14 @@
 # Notes
 
 ## Open questions
-- **Should a passing check clear last night's doubts, if there were fewer than `check_after`?** It
-  does, since it started after they ended. So a crash from the first moments of an outage stands if
-  the tuner was stopped just then. The alternative is to set every doubt aside on resuming, which
-  would retry a real crash after each restart.
-- **Is it enough that an old folder recovers only what came after its last finished trial?** With several
-  jobs, a trial that began before the outage can finish after its first failures, and those then stand.
-  Ruining the example with the old version left 19 standing and 162 set aside, and the resumed search
-  still met its targets. Old folders don't say when trials started. A new folder is the only full cure.
+- **What should become of a listed plate that's outside my thicknesses, between my steps or forbidden?**
+  The ticket would run it, but rule 3 outranks that, so it's passed over and `tune` says so. It isn't
+  rounded, which would give another plate's tones, and the plan isn't refused. A graduation measured
+  from an old violin is often between steps, and runs once `step_mm` is fine enough.
+- **Should listed plates still go first after a run gave up on them?** They do, as the ticket says of
+  trials that are set aside. So if the list begins with enough real crashes to reach `check_after`
+  before any plate has finished, every run stops with `the simulator seems to be down`. Putting a plate
+  that works first cures that. The alternative is to let the search's own plates go ahead of those.
 
 ## Rules that must always hold
 1. The plate I'm told to carve, on the screen or in map.txt, was simulated to the end, is within my
@@ -27,6 +27,9 @@
 8. A trial that's set aside never forbids a plate or uses up a trial, however the tuner is stopped.
    Only a trial in doubt is ever set aside.
 9. A check never changes the plate I'm told to carve, and never makes a crash.
+10. A listed plate is never cut short.
+11. However often I stop and resume, a listed plate that has finished is never run as a trial again.
+12. With no list, or an empty one, the search is just as it was before there were lists.
 
 ## Other rules that a user would notice
 - A crash is any two failures of one plate that aren't set aside, even if they differ. A kill from
@@ -84,11 +87,14 @@
 - The wait for a recheck goes on during Ctrl-Z. With no rechecks left, the tuner doesn't wait to stop.
 - The last failure, in `the simulator seems to be down`, is that of a trial or a check, whichever
   ended last. It may be a broken limit.
-- After trials are set aside, the search draws new random plates. Otherwise a few real crashes at the
-  very start would stop every run in the same way.
+- After trials are set aside, the search draws new random plates, once no listed plate is waiting.
+  Otherwise a few real crashes at the very start would stop every run in the same way.
+- A plate that was cut short or broke a limit has a trial, so listing it doesn't run it again, even
+  once the limit is raised. The search may still come back to it by itself, and then runs it in full.
 - An earlier version of the tuner can't read a folder that this one has saved trials in.
 - A damaged trials.json is refused and left alone. Only one tuner can use a folder at a time.
 - `tune` writes map.txt for today's plan before it starts any simulator, and again before it reports
   each trial. It's always a whole map, as `show` prints it. A refused plan or folder leaves it alone.
   So does a write that fails, as on a full disk, and the search then ends with an error.
-- Thicknesses are from 0.01 to 1,000 mm, with at most two decimals.
+- Thicknesses are from 0.01 to 1,000 mm, with at most two decimals. Any other is a mistake in the plan,
+  even in `first_plates`.
