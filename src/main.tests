@@ -1013,6 +1013,30 @@ test "however trials and checks end, the tuner agrees with the model" (
   })
 }
 
+// A plan like those in the ticket for first_plates, whose zones go from 2.50 to 3.50 mm.
+fn write_list(zones: [Str], entries: Str, settings: Str = `"jobs": 1`) {
+  ranges = zones.map(name => `{"name": "` + name + `", "min_mm": 2.5, "max_mm": 3.5}`)
+  write_file(
+    "plan.json",
+    `{"simulator": ["sim"], "tones": [{"name": "tap", "hz": 100}], `
+      + "\"zones\": [{ranges.join(", ")}], \"first_plates\": [{entries}], {settings}}",
+  )
+}
+
+test "a listed plate that lacks a zone, or names an unknown one, is refused" with scenarios {
+  with_tool(() => {
+    mistake = "platetune: the plan has a mistake: first_plates"
+    write_list(["top", "edge"], `{"top": 2.8, "edge": 3.1}, {"top": 2.9}`)
+    expect run_command(tune_command)
+      == CommandResult { exit_code: 2, stderr: "{mistake}[1]: zone edge has no thickness\n" }
+
+    write_list(["top"], `{"top": 2.8, "waist": 3.0}`)
+    expect run_command(tune_command)
+      == CommandResult { exit_code: 2, stderr: "{mistake}[0]: there's no zone named waist\n" }
+    expect Exec.calls.is_empty()
+  })
+}
+
 test "the toy prints its estimates and then its tones" with scenarios {
   with_tool(() => {
     result = run_command("toy --flakiness 0 upper=3 center=3 lower=3 flanks=3 edge=3")

@@ -35,6 +35,7 @@ pub data Plan {
   check_after: Count,  // 0 if the simulator is never checked
   recheck_time: Duration,
   max_rechecks: Count,
+  first_plates: List<Plate>,  // as she listed them, so some may be repeats or not allowed
 } where simulator.size > 0 and zones.size > 0 and 0 < targets.size == tone_names.size
 
 pub data Invalid { reason: Text }
@@ -57,6 +58,9 @@ type WrittenTolerance = Cents where 0 <= it <= 1200
 type WrittenRadius = Millimeters where 0 <= it <= 1000
 type Positive = Int where it >= 1
 
+// A thickness for each zone, by its name.
+type WrittenPlate = Map<Text, WrittenThickness>
+
 // The plan as it is in her file.
 data Written is Json {
   simulator: List<Text>,
@@ -74,6 +78,7 @@ data Written is Json {
   check_after: Count = 10,
   recheck_seconds: time.Seconds = 1m,
   max_rechecks: Count = 60,
+  first_plates: List<WrittenPlate> = [],
 }
 
 fn is_name(text: Str) -> Bool {
@@ -112,8 +117,32 @@ fn check_layout(layout: [Text], zones: [Zone]) {
   }
 }
 
+// A misspelled zone is both unknown and lacking, and the error names it both ways.
+fn read_plate(entry: WrittenPlate, index: Size, zones: [Zone]) -> Plate {
+  var plate = List<Thickness>(), mistakes = List<Text>()
+  for name, _ in entry {
+    if not zones.any(zone => zone.name == name) { mistakes.push("there's no zone named {name}") }
+  }
+
+  for zone in zones {
+    match entry.get(zone.name) {
+      some(thickness) => plate.push(thickness.units)
+      none => mistakes.push("zone {zone.name} has no thickness")
+    }
+  }
+
+  check(mistakes.is_empty(), "first_plates[{index}]: {mistakes.join(", and ")}")
+  plate
+}
+
 pub fn parse(source: [u8]) -> Plan {
-  written = json.decode_strict<Written>(source) catch e { fail Invalid { reason: "{e}" } }
+  written = json.decode_strict<Written>(source) catch e {
+    // The usual message would hide the name of a listed plate's zone.
+    fail Invalid {
+      reason: if e.path.starts_with("first_plates[") { e.public_message() } else { "{e}" },
+    }
+  }
+
   check(written.simulator.size > 0, "simulator: give a program, and then any arguments")
   check(written.tones.size > 0, "tones: give at least one")
   check(written.zones.size > 0, "zones: give at least one")
@@ -129,6 +158,9 @@ pub fn parse(source: [u8]) -> Plan {
   zones = written.zones.map(read_zone)
   check(are_distinct(zones.map(zone => zone.name)), "two zones have the same name")
   check_layout(written.layout, zones)
+
+  var first_plates = List<Plate>()
+  for index, entry in written.first_plates { first_plates.push(read_plate(entry, index, zones)) }
 
   memory_limit = settings.SizeBase.binary.parse_size(written.memory_limit)
     else fail Invalid { reason: "memory_limit: must be a size, such as 500M or 2G" }
@@ -151,6 +183,7 @@ pub fn parse(source: [u8]) -> Plan {
     check_after: written.check_after,
     recheck_time: written.recheck_seconds,
     max_rechecks: written.max_rechecks,
+    first_plates,
   }
 }
 

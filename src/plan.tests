@@ -40,6 +40,31 @@ test "a mistake in the plan is named" {
   expect refusal_of_setting(`"check_after": 0, "max_rechecks": 0`) == "accepted"
 }
 
+fn with_list(entries: Str) -> Text {
+  plan_text.replace(`"layout"`, `"first_plates": [` + entries + `], "layout"`)
+}
+
+fn refusal_of_list(entries: Str) -> Text { refusal(plan_text, with_list(entries)) }
+
+test "first_plates is read by the zones' names, in any order" {
+  listed = parse(with_list(`{"center": 3.1, "edge": 2.8}, {"edge": 9, "center": 2.57}`))
+  expect listed.first_plates == [[280, 310], [900, 257]]
+  expect parse(with_list("")) == small_plan() and small_plan().first_plates.is_empty()
+}
+
+test "a mistake in first_plates is named" {
+  expect refusal_of_list(`{"edge": 2, "center": 3}, {"edge": 2}`)
+    == "first_plates[1]: zone center has no thickness"
+  expect refusal_of_list(`{"edge": 2, "waist": 3, "center": 3}`)
+    == "first_plates[0]: there's no zone named waist"
+  expect refusal_of_list(`{"edge": 2, "centre": 3}`)
+    == "first_plates[0]: there's no zone named centre, and zone center has no thickness"
+  expect refusal_of_list(`{"edge": 2, "center": 3, "edge": 2.5}`).contains("edge")
+
+  bad = each("0", "-1", "2.805", "1000.01", "null", `"thin"`)
+  expect refusal_of_list(`{"edge": 2, "center": ` + bad + "}").contains("first_plates[0].center")
+}
+
 test "a plate is allowed up to both ends of each zone's range" {
   plan = small_plan()
   expect plan.allows([200, 400]) and plan.allows([300, 250])
