@@ -202,3 +202,13 @@ test "the example's targets are reached, next to the crashes, and no winner is c
     expect trials.best(plan, history[..index]) is some(best) and best.miss < miss
   }
 }
+
+// These were recorded before the search knew of first_plates. A plate is known by its sum.
+test "with no list, the search is as it always was" {
+  history = search_toy(Plan { ..plan.parse(toy.example_plan("toy")), max_trials: 30 })
+  expect history.map(trial => trial.plate.sum()) == [
+    1550, 1510, 1480, 1465, 1440, 1510, 1565, 1500, 1440, 1570, 1565, 1500, 1380, 1520, 1540, 1480,
+    1495, 1590, 1555, 1445, 1490, 1505, 1545, 1635, 1565, 1505, 1465, 1635, 1565, 1610,
+  ]
+  expect history.count(trial => trial.outcome is :stopped(:hopeless(_))) == 4
+}
