@@ -1037,6 +1037,111 @@ test "a listed plate that lacks a zone, or names an unknown one, is refused" wit
   })
 }
 
+fn tops(thicknesses: Str) -> Text {
+  thicknesses.words().map(mm => `{"top": ` + mm + "}").join(", ")
+}
+
+fn tops_run(calls: [List<Text>]) -> Text {
+  calls.map(words => words[1].trim_prefix("top=")).join(" ")
+}
+
+test "a listed plate can be the one to carve, which ends the search" with scenarios {
+  with_tool(() => {
+    write_list(["top", "edge"], `{"edge": 3.1, "top": 2.8}, {"top": 2.9, "edge": 3.0}`)
+    Exec.register("sim", steady(100))
+    result = run_command(tune_command)
+    expect result.exit_code == 0 and Exec.calls == [["sim", "top=2.80", "edge=3.10"]]
+    expect result.stdout == """
+      Thickness map, from trial 1. Every tone is within the tolerance of 5.0 cents.
+
+      Zone  Carve to       Allowed
+      top    2.80 mm  2.50 to 3.50
+      edge   3.10 mm  2.50 to 3.50
+
+      Tone  Simulated    Target  Cents
+      tap    100.0 Hz  100.0 Hz   +0.0
+
+      Trials: 1 finished, 0 cut short, 0 killed at a limit, 0 failed.
+      Repeatable crashes: 0.
+
+      """
+  })
+}
+
+test "listed plates count toward max_trials, and the list may change between runs" with scenarios {
+  with_tool(() => {
+    for hertz in [104, 98, 90, 100] { Exec.register_once("sim", steady(hertz)) }
+    write_list(["top"], tops("3.4 2.7 3.15"), `"jobs": 1, "max_trials": 2`)
+    first = run_command(tune_command)
+    expect first.exit_code == 1 and first.stdout.starts_with("Thickness map, from trial 2. It MISS")
+    expect tops_run(Exec.calls) == "3.40 2.70"
+
+    write_list(["top"], tops("2.7 2.95 3.4 3.15 3.3"), `"jobs": 1, "max_trials": 9`)
+    second = run_command(tune_command)
+    expect second.exit_code == 0 and second.stdout.starts_with("Thickness map, from trial 4. Every")
+    expect tops_run(Exec.calls) == "3.40 2.70 2.95 3.15"
+  })
+}
+
+test "a listed plate is retried, and listing it again doesn't run it again" with scenarios {
+  with_tool(() => {
+    for script in [unlicensed(), steady(98), steady(104), steady(100)] {
+      Exec.register_once("sim", script)
+    }
+
+    write_list(["top"], tops("2.7 2.7 3.4 2.7 3.15"))
+    result = run_command(tune_command)
+    expect result.exit_code == 0 and tops_run(Exec.calls) == "2.70 2.70 3.40 3.15"
+    expect reports_in(result.stderr)[0] == "trial 1  top=2.70  {no_license}"
+    expect result.stdout.contains("3 finished, 0 cut short, 0 killed at a limit, 1 failed.")
+  })
+}
+
+test "a listed plate is never cut short, though the search's own are" with scenarios {
+  with_tool(() => {
+    for _ in 0..5 { Exec.register_once("sim", steady(98)) }
+    write_list(["top"], tops("2.5 2.55 2.6 2.65 2.7"), `"jobs": 1, "max_trials": 5`)
+    expect run_command(tune_command).exit_code == 1
+
+    Exec.register("sim", slow_starter(100))
+    write_list(["top"], tops("3.15"), `"jobs": 2, "max_trials": 7`)
+    result = run_command(tune_command)
+    expect result.exit_code == 0 and result.stdout.contains("top    3.15 mm")
+    expect result.stdout.contains("6 finished, 1 cut short")
+  })
+}
+
+test "a listed plate whose trial is set aside on resuming runs again" with scenarios {
+  with_tool(() => {
+    Exec.register("sim", steady(100), ["top=3.15"])
+    write_list(["top"], tops("3.15"), `"jobs": 1, "max_trials": 1, "check_after": 1`)
+    write_file(
+      "out/trials.json",
+      `{"simulator":["sim"],"zones":["top"],"tones":["tap"],"trials":[{"plate":[315],`
+        + `"outcome":{"failed":{"fault":{"exit_code":1},"last_line":"no license"}}}]}`,
+    )
+
+    result = run_command(tune_command)
+    expect result.exit_code == 0 and result.stdout.starts_with("Thickness map, from trial 2. Every")
+    expect result.stdout.ends_with("0 failed.\nRepeatable crashes: 0.\nSet aside in outages: 1.\n")
+  })
+}
+
+test "checks come before the list, which goes on after an outage" with scenarios {
+  with_tool(() => {
+    write_list(["top"], tops("2.7 3.4 3.35 3.15"), `"jobs": 1, "check_after": 2`)
+    for script in [steady(98), unlicensed(), unlicensed(), unlicensed()] {
+      Exec.register_once("sim", script)
+    }
+
+    // 3.35 mm is forbidden only until the crash at 3.40 mm is set aside.
+    Exec.register("sim", steady(104))
+    Exec.register("sim", steady(100), ["top=3.15"])
+    expect run_command(tune_command).exit_code == 0
+    expect tops_run(Exec.calls) == "2.70 3.40 3.40 2.70 2.70 3.40 3.35 3.15"
+  })
+}
+
 test "the toy prints its estimates and then its tones" with scenarios {
   with_tool(() => {
     result = run_command("toy --flakiness 0 upper=3 center=3 lower=3 flanks=3 edge=3")

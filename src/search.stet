@@ -70,8 +70,10 @@ pub fn choose(plan: Plan, history: [Trial], running: [Plate]) -> Choice? {
   // would draw the same plates each time that it was resumed.
   var rng = random.stream(plan.seed, history.size + running.size)
   plate = try candidate(plan, history, room, is_bold, edit rng)
-  is_new = history.all(trial => trial.plate != plate or trial.outcome is :set_aside(_))
-  may_be_cut_short = is_new and number % full_run_interval != 0
+  may_be_cut_short = trials.is_untried(history, plate)
+    and not plan.first_plates.has(plate)
+    and number % full_run_interval != 0
+
   Choice { plate, may_be_cut_short, earlier_trials: history.size }
 }
 
@@ -80,6 +82,11 @@ fn candidate(plan: Plan, history: [Trial], room: Space, is_bold: Bool, edit rng:
 
   for trial in history {
     if trial.outcome is :failed(_) and room.is_open(plan, trial.plate) { return trial.plate }
+  }
+
+  // Being listed doesn't open a plate that's forbidden, outside her thicknesses or off her steps.
+  for plate in plan.first_plates {
+    if room.is_open(plan, plate) and trials.is_untried(history, plate) { return plate }
   }
 
   proposals.propose(plan, history, room, is_bold, edit rng) else room.find_open(plan)

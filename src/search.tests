@@ -30,6 +30,32 @@ test "a plate whose trials were set aside is as new" {
     == Choice { plate: [200], may_be_cut_short: true, earlier_trials: 3 }
 }
 
+const b: Plate = [200, 400]
+
+fn listing(first_plates: List<Plate>) -> Plan { Plan { ..small_plan(), first_plates } }
+
+test "listed plates come in their order, after any retry, and run in full" {
+  plan = listing([a, a, b])
+  other: Plate = [300, 250]
+  expect choose(plan, [finished(other, 9)], [])
+    == Choice { plate: a, may_be_cut_short: false, earlier_trials: 1 }
+  expect choose(plan, [], [a]) == Choice { plate: b, may_be_cut_short: false, earlier_trials: 0 }
+  expect choose(plan, [failed(other)], [])?.plate == other
+  expect choose(plan, [samples.set_aside(a), samples.set_aside(a)], [])?.plate == a
+}
+
+test "an entry is passed over if it has any trial that stands, even one whose reason has lapsed" {
+  forecast = trials.Forecast { tones: samples.tones_off_by(90), stage: 2, movement: 0 }
+  trial = each(finished(a, 9), stopped(a, :too_slow(1s)), stopped(a, :hopeless(forecast)))
+  expect choose(listing([a, b]), [samples.set_aside(a), trial], [])?.plate == b
+}
+
+test "an entry is passed over if it's outside her thicknesses, off her steps or forbidden" {
+  plan = listing([[195, 300], [305, 300], [252, 300], a, b])
+  expect choose(plan, List.filled(2, failed([260, 310])), [])?.plate == b
+  expect choose(plan, List.filled(2, samples.set_aside([260, 310])), [])?.plate == a
+}
+
 test "a check is of the best finished plate that's allowed, on her steps and not forbidden" {
   crash = List.filled(2, failed([260, 300]))
   unusable = crash + [finished(a, 1), finished([150, 300], 2), finished([201, 250], 3)]
@@ -120,6 +146,13 @@ test "which plates were set aside has no say in the choice" (pasts: Pasts, seed:
   }
 
   expect choose(one_zone_plan(seed), history, []) == choose(one_zone_plan(seed), elsewhere, [])
+}
+
+test "the search learns from listed plates as it would from its own" (pasts: Pasts, seed: Int) {
+  history = pasts.map(((_, offset)) => finished([200 + Int(offset) % 201], Int(offset) - 150))
+  plan = one_zone_plan(seed)
+  listed = Plan { ..plan, first_plates: history.map(trial => trial.plate) }
+  expect choose(listed, history, []) == choose(plan, history, [])
 }
 
 type Top = Int where 200 <= it <= 400

@@ -89,6 +89,10 @@ pub fn outcome_of(
 // How much of `max_trials` these have used up.
 pub fn used(trials: [Trial]) -> Size { trials.count(trial => trial.outcome is not :set_aside(_)) }
 
+pub fn is_untried(trials: [Trial], plate: Plate) -> Bool {
+  trials.all(trial => trial.plate != plate or trial.outcome is :set_aside(_))
+}
+
 // How far the trial's worst tone is from its target, if its plate could be recommended.
 fn Trial.miss(self, plan: Plan) -> Interval? {
   :finished(finish) = @outcome else return none
