@@ -36,6 +36,10 @@ fn complain(exit_code: u8, message: Str) -> u8 {
   io.report(exit_code, "platetune: {system.unquoted_line(message)}")
 }
 
+fn print_errors(lines: [Text]) {
+  for line in lines { io.print_error(line) }
+}
+
 // Whether all that's been printed is this history's map, and the exit code gives its verdict.
 spec fn is_answer(plan: Plan, history: [Trial], exit_code: u8) -> Bool {
   io.printed() == report.thickness_map(plan, history).bytes
@@ -94,6 +98,7 @@ fn tune(plan_file: Path, folder: Path) -> u8 {
     io.print_error("resuming after {earlier.size.with_noun("trial", "trials")}")
   }
 
+  print_errors(report.unfit_entries(wanted, earlier))
   ((ending, history), received) = sockets.receive_signals(pause.signals_to_catch(), signals => {
     sockets.until_signal([:int, :term, :hup], shutdown_time, () => {
       tuner.run(wanted, folder, earlier, signals)
@@ -102,6 +107,7 @@ fn tune(plan_file: Path, folder: Path) -> u8 {
 
   if received is some(signal) { Signals.exit_with_signal(signal) }
 
+  print_errors(report.forbidden_entries(wanted, history))
   io.print_error(ending.message)
   results.save_map(folder, report.thickness_map(wanted, history))
   print_map(wanted, history)

@@ -1142,6 +1142,40 @@ test "checks come before the list, which goes on after an outage" with scenarios
   })
 }
 
+test "a listed plate that can't be simulated is passed over, and she's told once" with scenarios {
+  with_tool(() => {
+    write_list(["top"], tops("3.6 3.07 3.07 2.7 2.8 3.15"))
+    Exec.register("sim", steady(100))
+    Exec.register("sim", unlicensed(), ["top=2.70"])
+    result = run_command(tune_command)
+    expect result.exit_code == 0 and result.stderr == """
+      listed  top=3.60  not run, since it's outside your thicknesses
+      listed  top=3.07  not run, since it's between your steps
+      trial 1  top=2.70  {no_license}
+      trial 2  top=2.70  crashed again, so nearby plates are forbidden (exit code 1: no license)
+      trial 3  top=3.15  0.0 cents off, the best so far
+      listed  top=2.80  not run, since it's near a crash
+      the targets are met
+
+      """
+    expect run_command("show plan.json out") == CommandResult { stdout: result.stdout }
+  })
+}
+
+test "a listed plate runs once her steps include it, and then needs no mention" with scenarios {
+  with_tool(() => {
+    Exec.register("sim", steady(98))
+    write_list(["top"], tops("3.07 3.15"), `"max_trials": 1`)
+    expect run_command(tune_command).stderr.starts_with("listed  top=3.07  not run")
+
+    write_list(["top"], tops("3.07 3.15"), `"max_trials": 2, "step_mm": 0.01`)
+    expect run_command(tune_command).exit_code == 1 and tops_run(Exec.calls) == "3.15 3.07"
+
+    write_list(["top"], tops("3.07 3.15"), `"max_trials": 2`)
+    expect not run_command(tune_command).stderr.contains("listed")
+  })
+}
+
 test "the toy prints its estimates and then its tones" with scenarios {
   with_tool(() => {
     result = run_command("toy --flakiness 0 upper=3 center=3 lower=3 flanks=3 edge=3")

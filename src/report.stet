@@ -3,7 +3,7 @@ import printf
 import unicode
 import unix
 import ./pitch { Pitch, cents_text }
-import ./plan { Cents, Plan, Thickness, millimeters_text }
+import ./plan { Cents, Plan, Plate, Thickness, millimeters_text }
 import ./trials { Failure, Trial, Trouble }
 
 fn failure_text(failure: Failure) -> Text {
@@ -60,6 +60,33 @@ pub fn check(plan: Plan, plate: [Thickness], trouble: Trouble?) -> Text {
 }
 
 pub fn outage(count: Size) -> Text { "outage: {count.with_noun("trial", "trials")} set aside" }
+
+// A line for each listed plate that has no trial, and that has a reason not to get one.
+fn passed_over(plan: Plan, history: [Trial], reason: fn(Plate) -> Text?) -> List<Text> {
+  Set.of(plan.first_plates).filter_map(plate => {
+    why = try reason(plate)
+    if not trials.is_untried(history, plate) { return none }
+    "listed  {plan.arguments(plate).join(" ")}  not run, since it's {why}"
+  })
+}
+
+// These are known before the search starts, in time for her to mend the plan.
+pub fn unfit_entries(plan: Plan, history: [Trial]) -> List<Text> {
+  passed_over(plan, history, plate => {
+    if not plan.allows(plate) { return "outside your thicknesses" }
+    if not plan.is_on_steps(plate) { return "between your steps" }
+    none
+  })
+}
+
+// These are known only once it has ended, since crashes come and may be set aside.
+pub fn forbidden_entries(plan: Plan, history: [Trial]) -> List<Text> {
+  crashes = trials.crashes(history)
+  passed_over(plan, history, plate => {
+    if not crashes.any(crash => trials.is_near(plate, crash, plan.crash_radius)) { return none }
+    "near a crash"
+  })
+}
 
 // The thickness of the zone that has this mark, or nothing outside the plate.
 fn label(plan: Plan, plate: [Thickness], mark: Char) -> Text {
