@@ -1176,6 +1176,67 @@ test "a listed plate runs once her steps include it, and then needs no mention" 
   })
 }
 
+fn is_saved_finished(top: Int) -> Bool {
+  (read_file("out/trials.json") else "").contains("[{top}]," + `"outcome":{"finished"`)
+}
+
+// One run of the tuner, with a list of its own. An entry is a number of steps above 2.50 mm.
+type Entry = Int where 0 <= it <= 7
+type Entries = List<Entry> where it.size <= 6
+data Sitting { entries: Entries, more_jobs: Few, run_ms: RunMs, is_killed: Bool }
+type Sittings = List<Sitting> where it.size <= 4
+
+test "however it's stopped and the list is changed, what's waiting goes first and nothing runs twice" (
+  sittings: Sittings,
+) with scenarios {
+  set_time_limit(120s)
+  with_tool(() => {
+    Exec.register("sim", steady(105))
+    Exec.register("sim", steady(104, estimates: 9), ["top=2.60"])
+    for sitting in sittings {
+      listed = sitting.entries.map(entry => 250 + 5 * entry)
+      done = List.filled_by(21, i => 250 + 5 * i).filter(is_saved_finished)
+      var waiting = List<Text>()
+      for top in listed {
+        if not done.has(top) { waiting.push_unique("top={plan.millimeters_text(top)}") }
+      }
+
+      entries = tops(listed.map(top => plan.millimeters_text(top)).join(" "))
+      write_list(["top"], entries, `"jobs": ` + "{1 + sitting.more_jobs}")
+      earlier_calls = Exec.calls.size
+      tuner = start_command(tune_command)
+      scenarios.wait(Duration.from_ms(sitting.run_ms))
+      tuner.signal(if sitting.is_killed { :kill } else { :int })
+      _ = tuner.wait_for_exit(5s)
+
+      started = Exec.calls[earlier_calls..].map(words => words[1])
+      expect started.first_items(waiting.size) == waiting.first_items(started.size)
+      expect Set.of(started).size == started.size
+      expect not done.any(top => started.has("top={plan.millimeters_text(top)}"))
+    }
+  })
+}
+
+test "whatever fails, a listed plate that was reported as finished isn't run again" with scenarios {
+  set_time_limit(120s)
+  with_tool(() => {
+    // With checks off, each start is a trial.
+    settings = `"time_limit_seconds": 10, "check_after": 0, "max_trials": `
+    write_list(["top"], tops("2.7 3.4"), settings + "2")
+    Exec.register("sim", steady(105, estimates: 1))
+    Exec.register("sim", steady(104, estimates: 2), ["top=3.40"])
+    first = simulate(() => run_command(tune_command))
+    scenarios.power_loss()
+    earlier_calls = Exec.calls.size
+
+    write_list(["top"], tops("2.7 3.4"), settings + "5")
+    expect run_command(tune_command).exit_code == 1
+    for line in reports_in(first.stderr).filter(line => line.contains("cents off")) {
+      expect starts_of(Exec.calls[earlier_calls..], line.words().list()[2]) == 0
+    }
+  })
+}
+
 test "the toy prints its estimates and then its tones" with scenarios {
   with_tool(() => {
     result = run_command("toy --flakiness 0 upper=3 center=3 lower=3 flanks=3 edge=3")
