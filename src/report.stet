@@ -63,9 +63,8 @@ pub fn outage(count: Size) -> Text { "outage: {count.with_noun("trial", "trials"
 
 // A line for each listed plate that has no trial, and that has a reason not to get one.
 fn passed_over(plan: Plan, history: [Trial], reason: fn(Plate) -> Text?) -> List<Text> {
-  Set.of(plan.first_plates).filter_map(plate => {
+  Set.of(plan.first_plates).difference(trials.tried(history)).filter_map(plate => {
     why = try reason(plate)
-    if not trials.is_untried(history, plate) { return none }
     "listed  {plan.arguments(plate).join(" ")}  not run, since it's {why}"
   })
 }

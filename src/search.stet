@@ -70,10 +70,8 @@ pub fn choose(plan: Plan, history: [Trial], running: [Plate]) -> Choice? {
   // would draw the same plates each time that it was resumed.
   var rng = random.stream(plan.seed, history.size + running.size)
   plate = try candidate(plan, history, room, is_bold, edit rng)
-  may_be_cut_short = trials.is_untried(history, plate)
-    and not plan.first_plates.has(plate)
-    and number % full_run_interval != 0
-
+  is_new = history.all(trial => trial.plate != plate or trial.outcome is :set_aside(_))
+  may_be_cut_short = is_new and not plan.first_plates.has(plate) and number % full_run_interval != 0
   Choice { plate, may_be_cut_short, earlier_trials: history.size }
 }
 
@@ -84,12 +82,15 @@ fn candidate(plan: Plan, history: [Trial], room: Space, is_bold: Bool, edit rng:
     if trial.outcome is :failed(_) and room.is_open(plan, trial.plate) { return trial.plate }
   }
 
-  // Being listed doesn't open a plate that's forbidden, outside her thicknesses or off her steps.
-  for plate in plan.first_plates {
-    if room.is_open(plan, plate) and trials.is_untried(history, plate) { return plate }
-  }
-
+  if next_listed(plan, history, room) is some(plate) { return plate }
   proposals.propose(plan, history, room, is_bold, edit rng) else room.find_open(plan)
+}
+
+// Being listed doesn't open a plate that's forbidden, outside her thicknesses or off her steps.
+fn next_listed(plan: Plan, history: [Trial], room: Space) -> Plate? {
+  if plan.first_plates.is_empty() { return none }
+  tried = trials.tried(history)
+  plan.first_plates.first_where(plate => not tried.has(plate) and room.is_open(plan, plate))
 }
 
 // The best finished plate that may still be simulated, if there is one.

@@ -89,8 +89,14 @@ pub fn outcome_of(
 // How much of `max_trials` these have used up.
 pub fn used(trials: [Trial]) -> Size { trials.count(trial => trial.outcome is not :set_aside(_)) }
 
-pub fn is_untried(trials: [Trial], plate: Plate) -> Bool {
-  trials.all(trial => trial.plate != plate or trial.outcome is :set_aside(_))
+// The plates that have a trial that isn't set aside.
+pub fn tried(trials: [Trial]) -> Set<Plate> {
+  var plates = Set<Plate>()
+  for trial in trials {
+    if trial.outcome is not :set_aside(_) { plates.add(trial.plate) }
+  }
+
+  plates
 }
 
 // How far the trial's worst tone is from its target, if its plate could be recommended.
