@@ -119,6 +119,16 @@ fn check_layout(layout: [Text], zones: [Zone]) {
 
 // A misspelled zone is both unknown and lacking, and the error names it both ways.
 fn read_plate(entry: WrittenPlate, index: Size, zones: [Zone]) -> Plate {
+  claim succeeds
+    == ((every zone in zones { entry.has(zone.name) }) and every name, _ in entry {
+      any zone in zones { zone.name == name }
+    })
+
+  claim if succeeds {
+    result.size == zones.size
+      and every i, zone in zones { entry.get(zone.name) is some(mm) and result[i] == mm.units }
+  }
+
   var plate = List<Thickness>(), mistakes = List<Text>()
   for name, _ in entry {
     if not zones.any(zone => zone.name == name) { mistakes.push("there's no zone named {name}") }

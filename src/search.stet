@@ -62,6 +62,21 @@ pub fn choose(plan: Plan, history: [Trial], running: [Plate]) -> Choice? {
     }
   }
 
+  // She gets the tones of a listed plate, and never pays for a finished plate twice.
+  claim if result is some(choice) and plan.first_plates.has(choice.plate) {
+    not choice.may_be_cut_short
+  }
+
+  claim if result is some(choice) { not has_finished(history, choice.plate) }
+
+  // Only a retry goes ahead of the first entry that's waiting.
+  claim every i, plate in plan.first_plates {
+    if is_waiting(plan, history, running, plate)
+        and every j in 0..i { not is_waiting(plan, history, running, plan.first_plates[j]) } {
+      result is some(choice) and (choice.plate == plate or has_failed(history, choice.plate))
+    }
+  }
+
   room = Space.new(plan, history, running)
   number = trials.used(history) + running.size
   is_bold = number % bold_interval == bold_interval / 2
@@ -75,8 +90,35 @@ pub fn choose(plan: Plan, history: [Trial], running: [Plate]) -> Choice? {
   Choice { plate, may_be_cut_short, earlier_trials: history.size }
 }
 
+pub spec fn has_finished(history: [Trial], plate: Plate) -> Bool {
+  any trial in history { trial.plate == plate and trial.outcome is :finished(_) }
+}
+
+spec fn has_failed(history: [Trial], plate: Plate) -> Bool {
+  any trial in history { trial.plate == plate and trial.outcome is :failed(_) }
+}
+
+// Whether an entry of her list for this plate is still owed a trial, and may have one.
+spec fn is_waiting(plan: Plan, history: [Trial], running: [Plate], plate: Plate) -> Bool {
+  not running.has(plate)
+    and (every trial in history { trial.plate != plate or trial.outcome is :set_aside(_) })
+    and plan.allows(plate)
+    and plan.is_on_steps(plate)
+    and not trials.is_forbidden(plan, history, plate)
+}
+
 fn candidate(plan: Plan, history: [Trial], room: Space, is_bold: Bool, edit rng: Rng) -> Plate? {
   claim if result is some(plate) { room.is_open(plan, plate) }
+  claim if result is none { room.find_open(plan) is none }
+  claim every trial in history {
+    if trial.outcome is :failed(_) and room.is_open(plan, trial.plate) {
+      result is some(plate) and has_failed(history, plate)
+    }
+  }
+
+  claim if next_listed(plan, history, room) is some(listed) {
+    result is some(plate) and (plate == listed or has_failed(history, plate))
+  }
 
   for trial in history {
     if trial.outcome is :failed(_) and room.is_open(plan, trial.plate) { return trial.plate }

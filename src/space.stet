@@ -21,6 +21,10 @@ fn is_settled(trial: Trial, plan: Plan, rule: Cutoff?) -> Bool {
 pub fn Space.new(plan: Plan, history: [Trial], running: [Plate]) -> Space {
   claim result.crashes == trials.crashes(history)
   claim every plate in running { result.taken.has(plate) }
+  claim every trial in history {
+    if trial.outcome is :finished(_) { result.taken.has(trial.plate) }
+  }
+
   claim every plate in result.taken {
     running.has(plate) or any trial in history {
       trial.plate == plate and trial.outcome is :finished(_) | :stopped(_)

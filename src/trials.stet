@@ -91,6 +91,11 @@ pub fn used(trials: [Trial]) -> Size { trials.count(trial => trial.outcome is no
 
 // The plates that have a trial that isn't set aside.
 pub fn tried(trials: [Trial]) -> Set<Plate> {
+  claim every plate: Plate {
+    result.has(plate)
+      == any trial in trials { trial.plate == plate and trial.outcome is not :set_aside(_) }
+  }
+
   var plates = Set<Plate>()
   for trial in trials {
     if trial.outcome is not :set_aside(_) { plates.add(trial.plate) }

@@ -160,6 +160,12 @@ fn Tuner.start_trials(edit self) {
       and not trials.is_forbidden(plan, old @history, choice.plate)
   }
 
+  // No listed plate can be cut short, and no plate that has finished is run as a trial again.
+  claim before Runs.start(_, plan, choice) {
+    not (plan.first_plates.has(choice.plate) and choice.may_be_cut_short)
+      and not search.has_finished(old @history, choice.plate)
+  }
+
   while @runs.count() < @plan.jobs and trials.used(@history) + @runs.count() < @plan.max_trials {
     choice = search.choose(@plan, @history, @runs.plates()) else return
     @runs.start(@plan, choice)
