@@ -60,3 +60,63 @@ I saw each of these. They follow the tickets, README.md or NOTES.md, but could h
 - **The limits can be passed.** Under a limit of 100M, a trial finished with 300 MB in an unmapped memfd.
   Another broke both limits and finished while the tuner was held by SIGSTOP. A helper outlived its trial
   when the watcher got SIGKILL.
+
+## 2027-01-06, a second review, at 58e3763
+Tried on the built program: folders and locks of three earlier builds; /dev/tty; Ctrl-S and SIGSTOP while
+trials end; Ctrl-Z in a pipeline and with no shell; nohup, setsid and an ignored SIGCHLD; what a simulator
+inherits; deleting the running program; odd numbers and bytes in the output; 3,000,000 estimates; lowered
+limits; and 48 searches built from known answers, with 1 to 40 zones, which all met their targets.
+Not tried: other users' processes.
+
+The cases have the same plan and command as in the review above.
+
+### Bugs
+1. **After the tuner is held up, it cuts a winning trial on an old estimate, even one that has ended.** The
+   plan has `"jobs": 2`, `"max_trials": 7`, and `first_plates` with `top` at 2, 2.1, 2.2, 2.3, 2.4 and 2.5.
+   sim.sh is
+
+       e() { for hz; do echo estimate tap=$hz; done; }
+       case $1 in
+         top=2.[0-4]0) e 160; echo final tap=160;;
+         top=2.50) sleep 2; echo final tap=120;;
+         *) e 150 150 150; sleep 3; e 100; echo final tap=100; touch ended;;
+       esac
+
+   Run `tune` in a terminal. Press Ctrl-S after one second, and Ctrl-Q four seconds later. By then the
+   file `ended` is there.
+
+   Right: carve 2.35, with exit code 0. Its simulator ran to the end, unkilled, and gave the target tone, so
+   it's the best plate so far (rule 1). README.md says that an unread report "holds up only the tuner", and
+   that a trial is cut only on "its latest estimate".
+
+   Seen, three times in three: `trial 7  top=2.35  cut short, heading for 702.0 cents off`, a map of 2.50
+   that's 315.6 cents off, and exit code 1. Resuming with more trials and 2.35 listed didn't run it again.
+
+   A hold can also cause a cut that wouldn't have been made. Change the last case to
+
+       *) e 150 150 150; sleep 1.5; seq 1000; e 100; sleep 4; echo final tap=100;;
+
+   Left alone, 2.35 meets the targets. If the tuner gets SIGSTOP at one second and SIGCONT at three, it's cut
+   with the same line, three times in three, though its latest estimate has been 100 Hz for over a second.
+2. **Ctrl-Z freezes the search in a terminal that has no shell, and no key ends it.** sim.sh is
+   `sleep 2; echo final tap=100`. Make the tuner the terminal's own command, as a launcher would:
+
+       python3 -c 'import pty, sys; pty.spawn(sys.argv[1:])' platetune tune plan.json out
+
+   Press Ctrl-Z, and then Ctrl-C.
+
+   Right: Ctrl-Z does nothing, since there's no `fg` to undo it, and Ctrl-C ends the search. That's how `sleep`
+   behaves as a terminal's own command. README.md says "Stop it whenever you like".
+
+   Seen: the tuner stays stopped, and Ctrl-C and Ctrl-\ do nothing. A SIGCONT from elsewhere woke it.
+
+### For the owner to decide
+I saw each of these. They follow the tickets or NOTES.md, but could hurt.
+- **Lowering the time limit below what the best plate takes makes a working simulator seem down.** With
+  the best plate taking 0.6 s, I resumed with a limit of 0.3. Other trials finished, but each check broke
+  the limit, and four runs in a row ended with `the simulator seems to be down` and no map on the screen.
+  I allowed one recheck. The defaults would wait an hour first.
+- **One plate that prompts on /dev/tty blocks the search.** With `[ $1 = top=2.55 ] && read x </dev/tty`,
+  each resume drew that plate again and ended with `it stopped to ask for input`, which names no plate. Before
+  that comes a line of advice for a programmer, `use group: :inherit`. A wrapper with `bash -ic true`
+  gets the same error, though it asks nothing. Under `timeout`, a prompt is `killed at the time limit` instead.
