@@ -447,6 +447,25 @@ test "a full disk ends the search with an error, and the trial isn't reported" w
   })
 }
 
+const moved = "platetune: the folder was moved or deleted\n"
+
+test "an old tuner leaves a new search under the same name alone" with scenarios {
+  with_tool(() => {
+    write_plan("4", `"jobs": 1, "max_trials": 1`)
+    Exec.register_once("sim", steady(120, estimates: 30))
+    Exec.register("sim", steady(100))
+    first = start_command(tune_command)
+    scenarios.wait(1s)
+    scenarios.main_host().run_function(() => io.rename("out", "old") catch e { panic("{e}") })
+
+    write_plan("2")
+    map = run_command(tune_command).stdout
+    exit_code = first.wait_for_exit(5s)
+    expect run_command("show plan.json out") == CommandResult { stdout: map }
+    expect exit_code == 2 and first.stdout().is_empty() and first.stderr() == moved
+  })
+}
+
 test "a simulator that can't be started is no crash" with scenarios {
   with_tool(() => {
     write_plan("2.2")
