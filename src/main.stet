@@ -1,5 +1,6 @@
 // The command line.
 import cli
+import exec
 import io
 import sockets
 import system
@@ -86,6 +87,16 @@ fn tune(plan_file: Path, folder: Path) -> u8 {
   claim before tuner.run(wanted, into, earlier, _) {
     last results.load(into, wanted) returned earlier
   }
+
+  // It opens one folder, and changes files only through that. A name may come to lead elsewhere.
+  claim io.Folder.open_or_create.calls.size <= 1
+  claim never uses files except [
+    files.read,
+    io.Folder.open_or_create,
+    io.Folder.lock,
+    io.Folder.save,
+    exec.start,
+  ]
 
   wanted = plan.parse(io.read(plan_file))
   io.make_folders(folder)

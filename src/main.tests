@@ -466,6 +466,60 @@ test "an old tuner leaves a new search under the same name alone" with scenarios
   })
 }
 
+// What has the name "out" once the search's folder has lost it.
+type Successor = nothing | file | empty_folder | other_search
+
+fn take_folder_away(is_deleted: Bool, successor: Successor) {
+  if is_deleted {
+    io.remove_tree("out", durable: false)
+  } else {
+    io.rename("out", "old", durable: false)
+  }
+
+  if successor is :file { io.save("out", "hers", durable: false) }
+  if successor is :empty_folder | :other_search { io.make_folders("out", durable: false) }
+  if successor is :other_search { io.save("out/trials.json", "hers", durable: false) }
+}
+
+// All that goes by the name "out", or is below it.
+fn under_the_name() -> List<(Text, io.Stat)> {
+  scenarios.main_host().run_function(() => {
+    entries = io.walk(".", below => below == "out") catch e { panic("{e}") }
+    entries.filter(entry => entry.name.starts_with("out")).map(entry => (entry.name, entry.stat))
+  })
+}
+
+test "whenever and however its folder loses its name, the tuner stops and touches nothing there" (
+  run_ms: RunMs,
+  is_deleted: Bool,
+  successor: Successor,
+  is_interrupted: Bool,
+) with scenarios {
+  set_time_limit(120s)
+  with_tool(() => {
+    write_plan("4", `"jobs": 1, "check_after": 1, "recheck_seconds": 0.1`)
+    write_old_folder([])
+    for _ in 0..2 { Exec.register_once("sim", unlicensed()) }
+    Exec.register("sim", steady(105, estimates: 1))
+
+    // This puts many of the drawn moments in the middle of a save.
+    scenarios.set_disk_fault(:slow(50ms))
+    tuner = start_command(tune_command)
+    scenarios.wait_for(1s, () => read_file("out/map.txt") is not none)
+    scenarios.wait(Duration.from_ms(run_ms))
+    scenarios.main_host().run_function(() => {
+      take_folder_away(is_deleted, successor) catch e { panic("{e}") }
+    })
+
+    hers = under_the_name()
+    reported = tuner.stderr()
+    if is_interrupted { tuner.signal(:int) }
+    exit_code = tuner.wait_for_exit(1s)
+    expect under_the_name() == hers
+    expect exit_code == 2 and tuner.stdout().is_empty() and tuner.stderr() == reported + moved
+  })
+}
+
 test "a simulator that can't be started is no crash" with scenarios {
   with_tool(() => {
     write_plan("2.2")
