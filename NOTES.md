@@ -30,6 +30,7 @@
 10. A listed plate is never cut short.
 11. However often I stop and resume, a listed plate that has finished is never run as a trial again.
 12. With no list, or an empty one, the search is just as it was before there were lists.
+13. A tuner never changes a search's folder other than the one that it began with.
 
 ## Other rules that a user would notice
 - A crash is any two failures of one plate that aren't set aside, even if they differ. A kill from
@@ -93,6 +94,10 @@
   once the limit is raised. The search may still come back to it by itself, and then runs it in full.
 - An earlier version of the tuner can't read a folder that this one has saved trials in.
 - A damaged trials.json is refused and left alone. Only one tuner can use a folder at a time.
+- A tuner whose folder has lost its name forgets the trial that it was about to save. It exits with 2
+  even if it's interrupted before that save. If the name leads to the folder again by then, it goes on.
+- trials.json or map.txt may be a link, if it never leaves the folder. One to a file that isn't there yet
+  has to be relative, with no `.` or `..`.
 - `tune` writes map.txt for today's plan before it starts any simulator, and again before it reports
   each trial. It's always a whole map, as `show` prints it. A refused plan or folder leaves it alone.
   So does a write that fails, as on a full disk, and the search then ends with an error.

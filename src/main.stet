@@ -5,6 +5,7 @@ import io
 import sockets
 import system
 import unix
+import ./folders { Folder }
 import ./pause
 import ./plan { Plan }
 import ./report
@@ -54,19 +55,19 @@ fn print_map(plan: Plan, history: [Trial]) -> u8 {
   if trials.meets_targets(plan, history) { 0 } else { 1 }
 }
 
-fn show(plan_file: Path, folder: Path) -> u8 {
+fn show(plan_file: Path, folder_name: Path) -> u8 {
   claim if succeeds {
     any results.load(from, wanted) returned history {
-      from == folder and is_answer(wanted, history, result)
+      from.name == folder_name and is_answer(wanted, history, result)
     }
   }
 
   wanted = plan.parse(io.read(plan_file))
-  if not io.exists(folder) { fail io.error(folder, :missing) }
+  folder = Folder.open_to_read(folder_name)
   print_map(wanted, results.load(folder, wanted))
 }
 
-fn tune(plan_file: Path, folder: Path) -> u8 {
+fn tune(plan_file: Path, folder_name: Path) -> u8 {
   claim if succeeds and tuner.run called {
     any tuner.run(wanted, _, _, _) returned ended { is_answer(wanted, ended.1, result) }
   }
@@ -89,19 +90,19 @@ fn tune(plan_file: Path, folder: Path) -> u8 {
   }
 
   // It opens one folder, and changes files only through that. A name may come to lead elsewhere.
-  claim io.Folder.open_or_create.calls.size <= 1
+  claim Folder.open_or_create.calls.size <= 1
   claim never uses files except [
     files.read,
-    io.Folder.open_or_create,
+    Folder.open_or_create,
     io.Folder.lock,
     io.Folder.save,
     exec.start,
   ]
 
   wanted = plan.parse(io.read(plan_file))
-  io.make_folders(folder)
-  _lock = io.lock("{folder}/", 0s) catch io.Error { reason: :busy, .. } {
-    return complain(2, "another tuner is using {folder.display()}")
+  folder = Folder.open_or_create(folder_name)
+  _lock = folder.lock() catch io.Error { reason: :busy, .. } {
+    return complain(2, "another tuner is using {folder_name.display()}")
   }
 
   earlier = results.load(folder, wanted)
@@ -116,6 +117,8 @@ fn tune(plan_file: Path, folder: Path) -> u8 {
     })
   })
 
+  // Even after a signal, she mustn't be told that the same command would go on.
+  folder.check_in_place()
   if received is some(signal) { Signals.exit_with_signal(signal) }
 
   print_errors(report.forbidden_entries(wanted, history))
@@ -159,6 +162,7 @@ fn main() -> u8 {
   perform(action) catch failure {
     complain(2, match failure {
       plan.Invalid(e) => "the plan has a mistake: {e.reason}"
+      folders.Lost(_) => "the folder was moved or deleted"
       results.Unusable(e) => "can't go on from the folder's trials.json: {e.reason}"
       runs.CannotRun(e) => "can't run the simulator: {e.reason}"
       tuner.Down(e) => "the simulator seems to be down: {report.trouble_text(e.last_trouble)}"

@@ -61,9 +61,13 @@ fn saved_trials() -> Int { (read_file("out/trials.json") else "").count(`"plate"
 
 // What's said of the saved trials under today's plan, as of each of them.
 fn as_of_each_trial(describe: concurrent fn(Plan, [Trial]) -> Text) -> List<Text> {
+  if read_file("out/trials.json") is none { return [] }
   scenarios.main_host().run_function(() => {
     wanted = plan.parse(read_file("plan.json") else "") catch e { panic("{e.reason}") }
-    history = results.load("out", wanted) catch _ { panic("the saved trials can't be read") }
+    history = results.load(Folder.open_to_read("out"), wanted) catch _ {
+      panic("the saved trials can't be read")
+    }
+
     List.filled_by(history.size, i => describe(wanted, history[..i + 1]))
   })
 }
@@ -512,7 +516,7 @@ test "whenever and however its folder loses its name, the tuner stops and touche
     })
 
     hers = under_the_name()
-    reported = tuner.stderr()
+    reported = tuner.stderr().replace(moved, "")  // It may have stopped already.
     if is_interrupted { tuner.signal(:int) }
     exit_code = tuner.wait_for_exit(1s)
     expect under_the_name() == hers

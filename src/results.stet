@@ -1,6 +1,7 @@
-// The folder that a search is kept in.
+// The files that a search is kept in.
 import io
 import json { Json }
+import ./folders { Folder }
 import ./plan { Plan }
 import ./trials { Trial }
 
@@ -78,35 +79,35 @@ fn decode(source: [u8], plan: Plan) -> List<Trial> {
   saved.trials
 }
 
-fn trials_file(folder: Path) -> Path { "{folder}/trials.json" }
+const trials_file = "trials.json"
 
 // Returns no trials if none have been saved yet.
-pub fn load(folder: Path, plan: Plan) -> List<Trial> {
+pub fn load(folder: Folder, plan: Plan) -> List<Trial> {
   // Only a missing file is taken for an empty history, so one that can't be read is never replaced.
   claim if succeeds {
-    (io.read failed io.Error { reason: :missing, .. } and result.is_empty())
-      or any io.read(_, _) returned source { decode(source, plan) == result }
+    (Folder.read failed io.Error { reason: :missing, .. } and result.is_empty())
+      or any io.Folder.read(_, _, _) returned source { decode(source, plan) == result }
   }
 
-  source = io.read(trials_file(folder)) catch io.Error { reason: :missing, .. } { return [] }
+  source = folder.read(trials_file) catch io.Error { reason: :missing, .. } { return [] }
   decode(source, plan)
 }
 
 // After a crash or a power cut, the file has either the earlier trials or all of these.
-pub fn save(folder: Path, plan: Plan, history: [Trial]) {
+pub fn save(folder: Folder, plan: Plan, history: [Trial]) {
   claim if succeeds {
-    any io.save(_, source, durable) returned _ {
+    any io.Folder.save(_, _, source, _, durable) returned _ {
       durable and json.spells(source, saved_for(plan, history))
     }
   }
 
-  io.save(trials_file(folder), json.encode(saved_for(plan, history)))
+  folder.save(trials_file, json.encode(saved_for(plan, history)))
 }
 
-pub fn save_map(folder: Path, map: Str) {
+pub fn save_map(folder: Folder, map: Str) {
   claim if succeeds {
-    any io.save(_, contents, _) returned _ { contents == map.bytes }
+    any io.Folder.save(_, _, contents, _, _) returned _ { contents == map.bytes }
   }
 
-  io.save("{folder}/map.txt", map)
+  folder.save("map.txt", map)
 }

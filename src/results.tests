@@ -1,3 +1,4 @@
+import file_details
 import system { Disks, FakeDisk }
 import ./samples { failed, finished, small_plan, stopped, tones_off_by }
 import ./trials { Finish, Forecast }
@@ -18,10 +19,26 @@ fn one_of_each() -> List<Trial> {
 }
 
 test "trials are read back as they were saved, even once the targets have changed" {
-  io.make_folders("out")
-  expect load("out", small_plan()).is_empty()
-  save("out", small_plan(), one_of_each())
-  expect load("out", Plan { ..small_plan(), targets: [1, 2], max_trials: 9 }) == one_of_each()
+  out = Folder.open_or_create("out")
+  expect load(out, small_plan()).is_empty()
+  save(out, small_plan(), one_of_each())
+  expect load(out, Plan { ..small_plan(), targets: [1, 2], max_trials: 9 }) == one_of_each()
+}
+
+test "a file that she has linked to another in the folder is saved and read there" {
+  out = Folder.open_or_create("out")
+  file_details.make_symlink("kept.json", "out/trials.json")
+  for history in [[], one_of_each()] {
+    save(out, small_plan(), history)
+    expect load(out, small_plan()) == history
+    expect decode(io.read("out/kept.json"), small_plan()) == history
+  }
+}
+
+test "a folder that's being deleted is lost, even while it still has its name" {
+  out = Folder.open_or_create("out")
+  Disk.publish.answer_next(:failed(:missing))
+  expect save_map(out, "map") fails folders.Lost {}
 }
 
 test "another simulator's trials, or other zones' or tones', are refused" {
@@ -46,9 +63,9 @@ test "any trials that fit the plan are read back as they were saved" (drawn: Lis
     .map(trial => Trial { ..trial, plate: [250, 300] })
     .filter(trial => fits(trial, small_plan()))
 
-  io.make_folders("out")
-  save("out", small_plan(), history)
-  expect load("out", small_plan()) == history
+  out = Folder.open_or_create("out")
+  save(out, small_plan(), history)
+  expect load(out, small_plan()) == history
 }
 
 test "a trial with the wrong number of tones is refused" {

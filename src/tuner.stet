@@ -5,6 +5,7 @@ import sockets { SignalQueue }
 import tasks
 import ./cutoff { Cutoff }
 import ./doubt
+import ./folders { Folder }
 import ./health { Health }
 import ./plan { Plan, Plate }
 import ./report
@@ -27,7 +28,7 @@ const signal_lag = 50ms
 
 type Tuner {
   plan: read Plan,
-  folder: Path,
+  folder: read Folder,
   signals: read SignalQueue,
   history: List<Trial>,
   runs: Runs,
@@ -42,7 +43,7 @@ type Tuner {
 // Goes on from `history`, and returns it with the new trials. No simulator outlives this call.
 pub fn run(
   plan: Plan,
-  folder: Path,
+  folder: Folder,
   take history: List<Trial>,
   signals: SignalQueue,
 ) -> (Ending, List<Trial>) {
@@ -257,7 +258,7 @@ fn Tuner.cut_hopeless_short(edit self) {
 
 fn Tuner.record(edit self, ended: Ended) {
   // A trial is reported only once it's safely on disk, with all those before it, and in map.txt.
-  claim before io.print_error(_) { io.save returned _ and Tuner.save returned _ }
+  claim before io.print_error(_) { io.Folder.save returned _ and Tuner.save returned _ }
   claim before Tuner.save(_, saved) {
     saved == doubt.with_trial(old @history, ended.choice, (old @health).judge(ended.outcome))
   }
