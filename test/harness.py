@@ -1,10 +1,12 @@
 """Runs the built program, $PROGRAM, on simulators that the other scripts write."""
 import json
 import os
+import pty
 import signal
 import subprocess
 import sys
 import time
+from contextlib import suppress
 from pathlib import Path
 
 PROGRAM = os.environ["PROGRAM"]
@@ -39,7 +41,8 @@ note_pid()
 """
 
 
-def start(name, simulator, /, **settings):
+def prepare(name, simulator, /, **settings):
+    "Enters a folder with this simulator and a plan, and returns the command that tunes it."
     os.makedirs(TOP / name, exist_ok=True)
     os.chdir(TOP / name)
     Path("runs").touch()
@@ -54,7 +57,11 @@ def start(name, simulator, /, **settings):
         "time_limit_seconds": 40,
     }
     Path("plan.json").write_text(json.dumps(plan | settings))
-    command = [PROGRAM, "tune", "plan.json", "out"]
+    return [PROGRAM, "tune", "plan.json", "out"]
+
+
+def start(name, simulator, /, **settings):
+    command = prepare(name, simulator, **settings)
 
     # As in a shell, it's a job with a group of its own.
     return subprocess.Popen(
@@ -102,3 +109,31 @@ def first_report(output, index):
 
 def in_bash(script):
     return f"os.execvp('bash', ['bash', '-c', {script!r}])"
+
+
+class Terminal:
+    "Runs a command as a new terminal's own, as a launcher does."
+
+    def __init__(self, command):
+        self.pid, self.fd = pty.fork()
+        if self.pid == 0:
+            os.execvp(command[0], command)
+        os.set_blocking(self.fd, False)
+        self.shown = b""
+
+    def type(self, keys):
+        os.write(self.fd, keys.encode())
+
+    def screen(self):
+        with suppress(OSError):
+            while more := os.read(self.fd, 4096):
+                self.shown += more
+        return self.shown.decode()
+
+    def expect_end(self, exit_code, *texts):
+        wait_for(lambda: state_of(self.pid) == "Z")
+        status = os.waitstatus_to_exitcode(os.waitpid(self.pid, 0)[1])
+        output = self.screen()
+        os.close(self.fd)
+        assert status == exit_code and all(text in output for text in texts), (os.getcwd(), status, output)
+        assert not survivors(), survivors()
