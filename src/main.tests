@@ -349,6 +349,61 @@ test "however it's paused, a trial gets all of its time and no more" (pauses: Pa
   })
 }
 
+// What a trial does during a hold, once it has printed its log.
+type Turn = finishes | falls_over | improves | worsens
+type LogLines = Int where 0 <= it <= 5000
+
+test "whatever a trial prints during a hold, it's judged on all of that" (
+  log_lines: LogLines,
+  turn: Turn,
+  hold_ms: PauseMs,
+  is_stopped: Bool,
+) with scenarios {
+  set_time_limit(120s)
+  (last_steps, code, expected): (List<ScriptStep>, Int, Text) = match turn {
+    :finishes => ([:stdout("final tap=100")], 0, "0.0 cents off, the best so far")
+    :falls_over => ([:stderr("no license\n")], 1, no_license)
+    :improves => (
+      [:stdout("estimate tap=100\n"), :sleep(35s), :stdout("final tap=100\n")],
+      0,
+      "0.0 cents off, the best so far",
+    )
+    :worsens => (
+      [:stdout("estimate tap=200\n".repeat(3)), :sleep(35s)],
+      0,
+      "cut short, heading for 1200.0 cents off",
+    )
+  }
+
+  with_tool(() => {
+    // One that ends during the hold does so within its limit, though the hold may outlast that.
+    limit = if turn is :finishes | :falls_over { "10" } else { "60" }
+    settings = `"jobs": 2, "max_trials": 7, "check_after": 0, "time_limit_seconds": ` + limit
+    write_list(["top"], tops("2.5 2.6 2.7 2.8 2.9 3"), settings)
+
+    // 150 Hz is hopeless once the sixth has finished, which is during the hold.
+    for _ in 0..5 { Exec.register_once("sim", steady(160, estimates: 1)) }
+    Exec.register_once("sim", Script { steps: [:sleep(2s), :stdout("final tap=120\n")] })
+    first_steps: List<ScriptStep> = [
+      :stdout("estimate tap=150\n".repeat(3)),
+      :sleep(3s),
+      :stdout("meshing\n".repeat(log_lines)),
+    ]
+    Exec.register_once("sim", Script { steps: first_steps + last_steps, code })
+
+    // A save that hangs holds the tuner up just where an unread report does.
+    tuner = start_command(tune_command)
+    scenarios.wait(1500ms)
+    if is_stopped { tuner.signal(:stop) } else { scenarios.set_disk_fault(:stalled("out")) }
+    scenarios.wait(2500ms + Duration.from_ms(hold_ms))
+    expect reports_in(tuner.stderr()).size == 5
+    if is_stopped { tuner.signal(:cont) } else { scenarios.set_disk_fault(:ok) }
+
+    expect tuner.wait_for_exit(40s) == if turn is :finishes | :improves { 0 } else { 1 }
+    expect events_in(tuner.stderr()).count(line => line.ends_with(expected)) == 1
+  })
+}
+
 test "a signal that also kills the simulators counts against no plate" with scenarios {
   with_tool(() => {
     write_plan("2.2")

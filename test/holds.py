@@ -46,7 +46,23 @@ def run_held(name, hold, rest):
     return terminal
 
 
-WINNER = "trial 7  top=2.35  0.0 cents off"
-run_held("ended", "ctrl_s", "e 100; echo final tap=100; touch done").expect_end(0, WINNER)
-run_held("running", "sigstop",
-         "seq 1000; e 100; touch done; await released; sleep 0.5; echo final tap=100").expect_end(0, WINNER)
+WINNER = 0, "trial 7  top=2.35  0.0 cents off"
+CUT = 1, "trial 7  top=2.35  cut short, heading for 702.0 cents off"
+SETTLE = "touch done; await released; sleep 0.5; echo final tap=100"
+CASES = [
+    ("e 100; echo final tap=100; touch done", WINNER),
+    (f"seq 1000; e 100; {SETTLE}", WINNER),
+    # These end with no new line to judge them by.
+    ("printf 'final tap=100'; touch done", WINNER),
+    ("touch done; exit 3", (1, "trial 7  top=2.35  failed (exit code 3)")),
+    # The new estimate is stuck in a pipe behind the full terminal, and is passed on quickly or slowly.
+    (f"exec > >(cat); seq 10000; e 100; {SETTLE}", WINNER),
+    (f"exec > >(while read l; do echo $l; done); seq -f %50g 1000; e 100; {SETTLE}", WINNER),
+    # These never stop printing.
+    ("touch done; yes meshing", CUT),
+    ("touch done; yes estimate tap=150", CUT),
+    ("touch done; while seq 1000; do sleep 0.05; done", CUT),
+]
+for hold in "ctrl_s", "sigstop":
+    for index, (rest, ending) in enumerate(CASES):
+        run_held(f"{hold}{index}", hold, rest).expect_end(*ending)
