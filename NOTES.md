@@ -31,6 +31,8 @@
 11. However often I stop and resume, a listed plate that has finished is never run as a trial again.
 12. With no list, or an empty one, the search is just as it was before there were lists.
 13. A tuner never changes a search's folder other than the one that it began with.
+14. A hold never gets a trial cut short that ended during it, or on an estimate that was replaced
+    during it.
 
 ## Other rules that a user would notice
 - A crash is any two failures of one plate that aren't set aside, even if they differ. A kill from
@@ -45,6 +47,7 @@
   is still running. Any other exit is a failure, whatever they print, and a trial that the tuner kills
   gets no such second. An exit that leaves helpers running can take 0.1 s to be noticed. If the
   tuner is behind with the trial's output, the second begins once it has caught up, or read 1 MiB.
+- A trial that has ended by the time that a hold is over isn't killed at its time limit either.
 - In that second a trial can't be cut short or break its time limit, but its memory limit still holds.
 - A simulator's /dev/tty is the tuner's, as if she had run it in the background. What it writes there
   isn't its output, and if it stops to read there, the search ends with an error.

@@ -4,6 +4,7 @@ import exec
 import sockets { SignalQueue }
 import tasks
 import unix
+import ./backlog { Backlog }
 import ./cutoff { Cutoff }
 import ./memory
 import ./pause
@@ -12,7 +13,7 @@ import ./proc { ProcessTable }
 import ./pty { Pty, Ptys }
 import ./search { Choice }
 import ./transcript { Transcript }
-import ./trials { Outcome, Stop }
+import ./trials { Forecast, Outcome, Stop }
 
 // This is no fault of any plate's, so it ends the search and nothing is recorded.
 pub data CannotRun { reason: Text }
@@ -27,8 +28,8 @@ const helper_time = 1s
 // terminal that's full has a little more.
 const max_turn_bytes = 4000
 
-// This is more than a terminal and a few pipes hold. What's left running may never stop printing.
-const max_backlog_bytes = 1 << 20
+// If the last look at a hopeless run takes longer, the tuner may have been held up in the middle.
+const max_look_time = 20ms
 
 // A run lasts until all of its processes are gone.
 // - `stop` is set before the tuner kills the run, so that its death isn't taken for a crash.
@@ -39,6 +40,7 @@ type Run {
   choice: Choice,
   terminal: Pty,
   transcript: Transcript,
+  unread: Backlog,
   stop: Stop? = none,
   has_exited: Bool = false,
   deadline: MonotonicTime?,
@@ -103,7 +105,8 @@ pub fn Runs.start(edit self, plan: Plan, choice: Choice) {
 
   transcript = Transcript.new(plan.tone_names)
   deadline = Clock.monotonic() + plan.time_limit
-  @by_plate[choice.plate] = Run { choice, terminal, transcript, deadline }
+  unread = Backlog.new(Clock.monotonic())
+  @by_plate[choice.plate] = Run { choice, terminal, transcript, unread, deadline }
 }
 
 // Waits until some simulator has written or ended, it's time to check their limits, the task is
@@ -130,15 +133,17 @@ pub fn Runs.wait(edit self, signals: SignalQueue, wake_at: MonotonicTime?) {
 fn Run.take_turn(edit self) {
   bytes = @terminal.read(max_turn_bytes)
   @transcript.add_output(bytes)
+  is_full = bytes.size == max_turn_bytes
+  @unread.note_turn(bytes.size, is_full, Clock.monotonic())
 
   // Helpers whose terminal has been full ever since the exit are only waiting for the tuner.
-  @backlog_bytes = if bytes.size == max_turn_bytes {
-    max(@backlog_bytes - bytes.size, 0)
-  } else {
-    0
-  }
-
+  @backlog_bytes = if is_full { max(@backlog_bytes - bytes.size, 0) } else { 0 }
   if @backlog_bytes > 0 and @deadline is not none { @deadline = Clock.monotonic() + helper_time }
+}
+
+fn Run.add_errors(edit self, bytes: [u8]) {
+  @transcript.add_errors(bytes)
+  if bytes.size >= max_turn_bytes { @unread.note_many_errors(Clock.monotonic()) }
 }
 
 // Each run goes on with the time that it had left.
@@ -167,7 +172,7 @@ pub fn Runs.next_ended(edit self, plan: Plan) -> Ended? {
 
   while @processes.next() is some(event) {
     match event {
-      :error(plate, bytes) => @by_plate[plate].transcript.add_errors(bytes)
+      :error(plate, bytes) => @by_plate[plate].add_errors(bytes)
       :output(_, _) | :writable(_) => panic("a simulator's only pipe is for its errors")
       :exited(plate, result) => {
         run = @by_plate.swap_remove(plate) else panic("every process has a run")
@@ -192,7 +197,7 @@ fn Run.into_ended(take self, plan: Plan, status: exec.ExitStatus) -> Ended {
   }
 
   var said = take @transcript
-  said.add_output(@terminal.read(max_backlog_bytes))
+  said.add_output(@terminal.read(backlog.max_bytes))
   said.close()
   stop = if @stop is none and status is :timed_out { Stop.too_slow(plan.time_limit) } else { @stop }
   outcome = trials.outcome_of(stop, status, said.finish(), said.last_line())
@@ -219,25 +224,60 @@ pub fn Runs.cut_hopeless_short(edit self, plan: Plan, rule: Cutoff) {
       and rule.is_hopeless(plan, forecast)
   }
 
+  claim before Children<Plate>.stop(_, _) { last Run.condemn(_, _, plan, rule) returned true }
+
   for plate, edit run in @by_plate {
-    if run.stop is not none or run.has_exited or not run.choice.may_be_cut_short { continue }
-    if run.transcript.forecast() is some(forecast) and rule.is_hopeless(plan, forecast) {
-      run.look_for_exit(@processes.child(plate) else continue)
-      if run.has_exited { continue }
-      run.stop = :hopeless(forecast)
-      run.deadline = none
-      @processes.stop(plate)
-    }
+    if run.grounds_to_cut(plan, rule) is none { continue }
+    child = @processes.child(plate) else continue
+    if run.condemn(child, plan, rule) { @processes.stop(plate) }
   }
+}
+
+// The hopeless forecast, if the run may be cut short on what the tuner has seen of it.
+fn Run.grounds_to_cut(edit self, plan: Plan, rule: Cutoff) -> Forecast? {
+  if @stop is not none or @has_exited or not @choice.may_be_cut_short { return none }
+  forecast = @transcript.forecast()
+  is_hopeless = forecast is some(latest) and rule.is_hopeless(plan, latest)
+  if @unread.allows_cut(is_hopeless) { forecast } else { none }
+}
+
+// Takes a last look, since the tuner may have been held up for any time since the run's turn. If
+// there are still grounds, it records them and returns true.
+fn Run.condemn(edit self, child: exec.ChildId, plan: Plan, rule: Cutoff) -> Bool {
+  claim if succeeds and result { Run.take_turn returned _ and Run.look_for_exit returned _ }
+  claim if succeeds and result {
+    not @has_exited
+      and @stop is some(:hopeless(forecast))
+      and @transcript.forecast() == forecast
+      and rule.is_hopeless(plan, forecast)
+  }
+
+  // After a long hold, its errors and the other runs' endings have to be taken in first.
+  began = Clock.monotonic()
+  if @unread.was_held(began) { return false }
+
+  @look_for_exit(child)
+  @take_turn()
+  forecast = @grounds_to_cut(plan, rule) else return false
+  if Clock.monotonic() - began > max_look_time { return false }
+  @stop = :hopeless(forecast)
+  @deadline = none
+  true
 }
 
 // Its tree's watcher leaves a simulator as a zombie for as long as any of its helpers are running.
 fn Run.look_for_exit(edit self, child: exec.ChildId) {
   if @has_exited or @deadline is none { return }
+  if Exec.has_ended(child) {
+    @has_exited = true
+    @deadline = none
+    return
+  }
+
   status = proc.zombie_status(Exec.pid(child)) else return
   @has_exited = true
   @deadline = Clock.monotonic() + if status == 0 { helper_time } else { 0s }
-  if status == 0 { @backlog_bytes = max_backlog_bytes }
+  if status == 0 { @backlog_bytes = backlog.max_bytes }
 }
 
 fn Run.is_late(self) -> Bool {

@@ -58,6 +58,8 @@ CASES = [
     # The new estimate is stuck in a pipe behind the full terminal, and is passed on quickly or slowly.
     (f"exec > >(cat); seq 10000; e 100; {SETTLE}", WINNER),
     (f"exec > >(while read l; do echo $l; done); seq -f %50g 1000; e 100; {SETTLE}", WINNER),
+    # Or it's stuck behind errors that nobody is reading.
+    (f"touch done; seq 100000 >&2; e 100; {SETTLE}", WINNER),
     # These never stop printing.
     ("touch done; yes meshing", CUT),
     ("touch done; yes estimate tap=150", CUT),
