@@ -1274,6 +1274,27 @@ test "checks come before the list, which goes on after an outage" with scenarios
   })
 }
 
+// The usual plan, from 2.00 to 4.00 mm, with these plates listed.
+fn write_wide_list(thicknesses: Str, settings: Str = `"jobs": 1`) {
+  write_plan("4", "{settings}, \"first_plates\": [{tops(thicknesses)}]")
+}
+
+test "real crashes in the list stop only the first run" with scenarios {
+  with_tool(() => {
+    write_wide_list(each("3 2.9 2 2.2 2.4 2.6 3.5", "2 2.2 2.4 2.6 2.8 3.5"))
+    Exec.register("sim", crashing())
+    Exec.register("sim", steady(120), ["top=3.00"])
+    Exec.register("sim", steady(100), ["top=3.50"])
+    first = run_command(tune_command)
+    expect first.exit_code == 2 and first.stdout.is_empty() and first.stderr.contains("be down")
+
+    earlier_calls = Exec.calls.size
+    second = run_command(tune_command)
+    expect second.exit_code == 0 and tops_run(Exec.calls[earlier_calls..]) == "3.50"
+    expect second.stdout.ends_with("0 failed.\nRepeatable crashes: 0.\nSet aside in outages: 10.\n")
+  })
+}
+
 test "a listed plate that can't be simulated is passed over, and she's told once" with scenarios {
   with_tool(() => {
     write_list(["top"], tops("3.6 3.07 3.07 2.7 2.8 3.15"))
