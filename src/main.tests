@@ -1370,6 +1370,32 @@ test "however it's stopped and the list is changed, what's waiting goes first an
   })
 }
 
+test "whatever trouble is ahead of it in the list, a winner is reached by running again" (
+  entries: Entries,
+  more_jobs: Few,
+  more_doubts: Few,
+) with scenarios {
+  set_time_limit(120s)
+  with_tool(() => {
+    Exec.register("sim", unlicensed())
+    Exec.register("sim", hanging(), ["top=2.60"])
+    Exec.register("sim", steady(100), ["top=3.50"])
+    listed = entries.map(entry => plan.millimeters_text(250 + 5 * entry))
+    settings = "\"jobs\": {1 + more_jobs}, \"check_after\": {1 + more_doubts}, "
+      + `"crash_radius_mm": 0, "time_limit_seconds": 1`
+    write_list(["top"], tops("{listed.join(" ")} 3.5"), settings)
+
+    // Each run that gives up has spent a trial on one of them, and two are all that a plate gets.
+    for _ in 0..=2 * entries.size {
+      if run_command(tune_command).exit_code != 2 { break }
+    }
+
+    expect run_command("show plan.json out").exit_code == 0
+    winner = Exec.calls.find_where(words => words[1] == "top=3.50") else panic("it has finished")
+    expect listed.all(top => starts_of(Exec.calls[..winner], "top={top}") <= 2)
+  })
+}
+
 test "whatever fails, a listed plate that was reported as finished isn't run again" with scenarios {
   set_time_limit(120s)
   with_tool(() => {

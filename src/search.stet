@@ -98,10 +98,21 @@ spec fn has_failed(history: [Trial], plate: Plate) -> Bool {
   any trial in history { trial.plate == plate and trial.outcome is :failed(_) }
 }
 
-// Whether an entry of her list for this plate is still owed a trial, and may have one.
+// Two or more of its trials are set aside, and no trial numbered above all of those has finished.
+spec fn has_lost_its_place(history: [Trial], plate: Plate) -> Bool {
+  history.count(trial => trial.plate == plate and trial.outcome is :set_aside(_)) >= 2
+    and not any i in 0..history.size {
+      history[i].outcome is :finished(_) and every j in i..history.size {
+        history[j].plate != plate or history[j].outcome is not :set_aside(_)
+      }
+    }
+}
+
+// Whether an entry of her list for this plate is still owed a trial, and may have one now.
 spec fn is_waiting(plan: Plan, history: [Trial], running: [Plate], plate: Plate) -> Bool {
   not running.has(plate)
     and (every trial in history { trial.plate != plate or trial.outcome is :set_aside(_) })
+    and not has_lost_its_place(history, plate)
     and plan.allows(plate)
     and plan.is_on_steps(plate)
     and not trials.is_forbidden(plan, history, plate)
