@@ -1,14 +1,7 @@
 # Notes
 
 ## Open questions
-- **What should become of a listed plate that's outside my thicknesses, between my steps or forbidden?**
-  The ticket would run it, but rule 3 outranks that, so it's passed over and `tune` says so. It isn't
-  rounded, which would give another plate's tones, and the plan isn't refused. A graduation measured
-  from an old violin is often between steps, and runs once `step_mm` is fine enough.
-- **Should listed plates still go first after a run gave up on them?** They do, as the ticket says of
-  trials that are set aside. So if the list begins with enough real crashes to reach `check_after`
-  before any plate has finished, every run stops with `the simulator seems to be down`. Putting a plate
-  that works first cures that. The alternative is to let the search's own plates go ahead of those.
+None.
 
 ## Rules that must always hold
 1. The plate I'm told to carve, on the screen or in map.txt, was simulated to the end, is within my
@@ -27,7 +20,7 @@
 8. A trial that's set aside never forbids a plate or uses up a trial, however the tuner is stopped.
    Only a trial in doubt is ever set aside.
 9. A check never changes the plate I'm told to carve, and never makes a crash.
-10. A listed plate is never cut short.
+10. A listed plate is never cut short, even if it has lost its place.
 11. However often I stop and resume, a listed plate that has finished is never run as a trial again.
 12. With no list, or an empty one, the search is just as it was before there were lists.
 13. A tuner never changes a search's folder other than the one that it began with.
@@ -93,6 +86,8 @@
   ended last. It may be a broken limit.
 - After trials are set aside, the search draws new random plates, once no listed plate is waiting.
   Otherwise a few real crashes at the very start would stop every run in the same way.
+- A listed plate can lose its place in the middle of a run too. A check that passes doesn't give it back,
+  since a check isn't a trial. If the search chooses the plate and it fails, it's retried as usual.
 - A plate that was cut short or broke a limit has a trial, so listing it doesn't run it again, even
   once the limit is raised. The search may still come back to it by itself, and then runs it in full.
 - An earlier version of the tuner can't read a folder that this one has saved trials in.

@@ -1266,11 +1266,11 @@ test "checks come before the list, which goes on after an outage" with scenarios
       Exec.register_once("sim", script)
     }
 
-    // 3.35 mm is forbidden only until the crash at 3.40 mm is set aside.
+    // 3.35 mm is forbidden only until the crash at 3.40 mm is set aside, and then goes ahead of it.
     Exec.register("sim", steady(104))
     Exec.register("sim", steady(100), ["top=3.15"])
     expect run_command(tune_command).exit_code == 0
-    expect tops_run(Exec.calls) == "2.70 3.40 3.40 2.70 2.70 3.40 3.35 3.15"
+    expect tops_run(Exec.calls) == "2.70 3.40 3.40 2.70 2.70 3.35 3.40 3.15"
   })
 }
 

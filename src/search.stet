@@ -143,7 +143,35 @@ fn candidate(plan: Plan, history: [Trial], room: Space, is_bold: Bool, edit rng:
 fn next_listed(plan: Plan, history: [Trial], room: Space) -> Plate? {
   if plan.first_plates.is_empty() { return none }
   tried = trials.tried(history)
-  plan.first_plates.first_where(plate => not tried.has(plate) and room.is_open(plan, plate))
+  displaced = displaced_plates(history)
+  plan.first_plates.first_where(plate => {
+    not tried.has(plate) and not displaced.has(plate) and room.is_open(plan, plate)
+  })
+}
+
+// These may be real crashes, which would be taken for an outage in every run that began with them.
+fn displaced_plates(history: [Trial]) -> Set<Plate> {
+  claim every plate: Plate { result.has(plate) == has_lost_its_place(history, plate) }
+
+  var once = Set<Plate>(), displaced = Set<Plate>()
+  for done, trial in history {
+    invariant every plate: Plate {
+      once.has(plate)
+        == (history[..done].count(each => each.plate == plate and each.outcome is :set_aside(_))
+          >= 1)
+    }
+
+    invariant every plate: Plate {
+      displaced.has(plate) == has_lost_its_place(history[..done], plate)
+    }
+
+    if trial.outcome is :finished(_) { displaced.clear() }
+    if trial.outcome is :set_aside(_) {
+      if once.has(trial.plate) { displaced.add(trial.plate) } else { once.add(trial.plate) }
+    }
+  }
+
+  displaced
 }
 
 // The best finished plate that may still be simulated, if there is one.

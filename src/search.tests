@@ -41,7 +41,38 @@ test "listed plates come in their order, after any retry, and run in full" {
     == Choice { plate: a, may_be_cut_short: false, earlier_trials: 1 }
   expect choose(plan, [], [a]) == Choice { plate: b, may_be_cut_short: false, earlier_trials: 0 }
   expect choose(plan, [failed(other)], [])?.plate == other
-  expect choose(plan, [samples.set_aside(a), samples.set_aside(a)], [])?.plate == a
+  expect choose(plan, [samples.set_aside(a)], [])?.plate == a
+}
+
+test "two trials set aside cost an entry its place, until a later trial than both has finished" {
+  aside = samples.set_aside(a)
+  finish = finished([300, 250], 9)
+  (history, next): (List<Trial>, Plate) = each(
+    ([aside, aside], b),
+    ([finish, aside, aside], b),
+    ([aside, finish, aside], b),
+    ([aside, aside, stopped([300, 250], :too_slow(1h))], b),
+    ([aside, aside, finish], a),
+    ([aside, aside, finish, samples.set_aside(b)], a),
+    ([aside, aside, finish, aside], b),
+  )
+
+  expect choose(listing([a, b]), history, [])?.plate == next
+}
+
+test "the search's own choices may include a plate that has lost its place, and run it in full" {
+  zones: List<Zone> = [Zone { name: "top", thinnest: 200, thickest: 210 }]
+  history = [finished([210], 9), samples.set_aside([200]), samples.set_aside([200])]
+  var chosen = Set<Plate>()
+  for seed in 0..20 {
+    plan = Plan { ..small_plan(), zones, seed }
+    own = choose(plan, history, []) else panic("two plates are open")
+    expect choose(Plan { ..plan, first_plates: [[200]] }, history, [])
+      == Choice { ..own, may_be_cut_short: own.plate != [200] }
+    chosen.add(own.plate)
+  }
+
+  expect chosen.size == 2
 }
 
 test "an entry is passed over if it has any trial that stands, even one whose reason has lapsed" {
