@@ -49,6 +49,10 @@ fn steady(hertz: Int, estimates: Int = 4) -> Script {
 // It looks perfect until it falls over.
 fn crashing() -> Script { Script { ..steady(100), code: 3 } }
 
+fn blowing_up() -> Script {
+  Script { steps: [:stdout("final tap=100\nfinal tap=nan\n")] }
+}
+
 fn hanging() -> Script {
   Script { steps: [:stdout("final tap=100\r\n"), :sleep(24h)], ignores_signals: true }
 }
@@ -1292,6 +1296,23 @@ test "real crashes in the list stop only the first run" with scenarios {
     second = run_command(tune_command)
     expect second.exit_code == 0 and tops_run(Exec.calls[earlier_calls..]) == "3.50"
     expect second.stdout.ends_with("0 failed.\nRepeatable crashes: 0.\nSet aside in outages: 10.\n")
+  })
+}
+
+test "a plate whose simulation blew up after its final line isn't the one to carve" with scenarios {
+  with_tool(() => {
+    write_wide_list("2 3")
+    Exec.register("sim", Script {
+      steps: [:stdout("final tap=nan\nfinal tap=100\nfinal mesh saved\n")],
+    })
+
+    Exec.register("sim", blowing_up(), ["top=2.00"])
+    result = run_command(tune_command)
+    expect result.exit_code == 0 and result.stdout.starts_with("Thickness map, from trial 3. Every")
+    expect result.stdout.contains("top    3.00 mm")
+      and result.stdout.ends_with("2 failed.\nRepeatable crashes: 1.\n")
+    expect reports_in(result.stderr)[0]
+      == "trial 1  top=2.00  failed (no final tones: final tap=nan)"
   })
 }
 
