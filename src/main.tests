@@ -960,6 +960,16 @@ test "a running trial can supply the plate to check with" with scenarios {
   })
 }
 
+test "a check that blows up doesn't pass" with scenarios {
+  with_tool(() => {
+    write_plan("2.1", `"max_trials": 2, "max_rechecks": 0`)
+    write_old_folder([210])
+    Exec.register("sim", blowing_up())
+    expect run_command(tune_command).stderr
+      .ends_with("down: failed (no final tones: final tap=nan)\n")
+  })
+}
+
 test "a check is never cut short" with scenarios {
   with_tool(() => {
     write_plan("4", `"jobs": 1, "max_trials": 6`)
