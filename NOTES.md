@@ -44,8 +44,10 @@ None.
 - In that second a trial can't be cut short or break its time limit, but its memory limit still holds.
 - A simulator's /dev/tty is the tuner's, as if she had run it in the background. What it writes there
   isn't its output, and if it stops to read there, the search ends with an error.
-- A line that lacks a positive, finite frequency for any one of the plan's tones is ignored, and so is
-  one of over 1 MiB. Standard error is read only to explain a failure.
+- An `estimate` line that lacks a positive, finite frequency for any one of the plan's tones is ignored,
+  and so is any line of over 1 MiB. Standard error is read only to explain a failure.
+- If a line names a tone twice, the first counts. A trial can't be cut short while a `final` line of its
+  stands, but can once that's withdrawn.
 - Colors, titles, other control codes and whatever is backed over with a backspace are left out of a
   line. A carriage return or a move to the first column begins a new one. No other move is followed.
 - A trial that's killed gets SIGKILL, with no warning, and simulators write no core dumps.

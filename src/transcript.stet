@@ -19,12 +19,18 @@ pub type Transcript {
 
 pub fn Transcript.new(take tone_names: List<Text>) -> Transcript { Transcript { tone_names } }
 
+// What follows the first NAME=, which needn't be a frequency.
+fn value_in(line: Str, name: Str) -> Str? {
+  word = try line.words().first_where(each => each.starts_with("{name}="))
+  word[name.size + 1..]
+}
+
 // Finds NAME=HERTZ for every one of the names. Any other words are ignored.
 fn tones_in(line: Str, names: [Text]) -> List<Pitch>? {
   var tones = List<Pitch>()
   for name in names {
-    word = try line.words().first_where(each => each.starts_with("{name}="))
-    tones.push(try pitch.of_hertz(try word[name.size + 1..].to_float()))
+    value = try value_in(line, name)
+    tones.push(try pitch.of_hertz(try value.to_float()))
   }
 
   tones
@@ -35,7 +41,14 @@ pub fn Transcript.add_output(edit self, bytes: [u8]) {
     match (line.words().first(), tones_in(line, @tone_names)) {
       (some("estimate"), some(tones)) => @estimates.add(tones)
       (some("final"), some(tones)) => @final_tones = tones
-      else => @last_remark = line.first_bytes(max_remark_bytes)
+      (kind, _) => {
+        // The simulation blew up, so it no longer stands by its earlier tones.
+        if kind == "final" and @tone_names.all(name => value_in(line, name) is not none) {
+          @final_tones = none
+        }
+
+        @last_remark = line.first_bytes(max_remark_bytes)
+      }
     }
   })
 }
@@ -50,7 +63,7 @@ pub fn Transcript.close(edit self) {
   @add_errors("\n")
 }
 
-// Returns none once the final tones are in, since there's then nothing to gain by cutting it short.
+// Returns none while it has final tones, since there's then nothing to gain by cutting it short.
 pub fn Transcript.forecast(self) -> Forecast? {
   claim if result is not none { @final_tones is none and result == @estimates.forecast() }
 
