@@ -6,7 +6,7 @@ import time
 from contextlib import suppress
 from pathlib import Path
 
-from harness import expect_end, in_bash, pids, start, start_cases, state_of, survivors, wait_for
+from harness import Terminal, expect_end, in_bash, pids, prepare, start, start_cases, state_of, survivors, wait_for
 
 
 def pause(tuner):
@@ -144,6 +144,15 @@ began = time.monotonic()
 tuner.send_signal(signal.SIGCONT)
 expect_end(tuner, 1, "1 finished, 0 cut short, 1 killed at a limit, 0 failed")
 assert time.monotonic() - began < 1.5
+
+# As a terminal's own command it has no shell to resume it, so Ctrl-Z does nothing.
+terminal = Terminal(prepare("launched", "time.sleep(100)"))
+wait_for(pids)
+terminal.type("\x1a")
+time.sleep(0.5)
+assert "T" not in thread_states()
+terminal.type("\x03")
+terminal.expect_end(-signal.SIGINT, "interrupted")
 
 # A shell that couldn't resume the tuner, as in $(...), starts it with SIGTSTP ignored.
 signal.signal(signal.SIGTSTP, signal.SIG_IGN)
