@@ -62,7 +62,8 @@ None.
 - Ctrl-Z also pauses the helpers' second. It can't pause another user's process, as under sudo, or a
   timer that the simulator keeps for itself. Resuming wakes even a process that had stopped itself.
 - Ctrl-Z takes effect only once a save or an unread report is out of the way. It does nothing if the
-  tuner was started with SIGTSTP ignored, as in a shell's `$(…)`, or as process 1.
+  tuner was started with SIGTSTP ignored, as in a shell's `$(…)`, or as process 1, or once its shell has
+  exited. But a job that was started with SIGTSTP blocked is paused, since the tuner can't see that.
 - A failure is held for 50 ms before it counts. If the tuner is stopped in that time, as at a shutdown
   that reaches the simulators first, that trial or check is forgotten too.
 - A failed plate isn't retried if another crash has forbidden it meanwhile, or if the plan's ranges or

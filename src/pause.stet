@@ -13,6 +13,10 @@ pub fn signals_to_catch() -> List<unix.SignalKind> {
   if Process.pid() == 1 or proc.ignores(Process.pid(), :tstp) { [] } else { [:tstp, :cont] }
 }
 
+// It has none if it's a terminal's own command, or its shell has since exited. Linux then drops a
+// Ctrl-Z that would stop it, but not one that it catches.
+pub fn has_a_shell() -> Bool { not ProcessTable.read().is_orphaned(Process.pid()) }
+
 // Pauses these simulators' trials and the tuner, and returns once they have all been woken. Their
 // watchers stay awake, to kill them if the tuner is killed.
 pub fn until_resumed(simulators: [Int], signals: SignalQueue) {
@@ -56,11 +60,12 @@ fn stop_together(pids: [Int]) {
 }
 
 // Returns once the latest signal is a SIGCONT, which it may be already, or the task is canceled.
+// The shell may also have gone while the trials were being stopped.
 fn stop_tuner(signals: SignalQueue) {
   var latest: unix.SignalKind? = :tstp
   loop {
     while signals.next(wait: 0s) is some(signal) { latest = signal }
-    if latest is not some(:tstp) or tasks.is_canceled() { return }
+    if latest is not some(:tstp) or tasks.is_canceled() or not has_a_shell() { return }
     _ = send(Process.pid(), :stop)
     latest = signals.next()
   }

@@ -2,12 +2,16 @@
 import io
 import unix
 
-// Who was whose parent at about one moment, and how many page faults each had taken.
+// Who was whose parent at about one moment, in which group, and with how many page faults.
 pub type ProcessTable {
   pub readonly parents: Map<Int, Int>,
   children: Map<Int, List<Int>>,
+  groups: Map<Int, Group>,
   pub readonly page_faults: Map<Int, Int>,
 }
+
+// Each is 0 if its leader is outside the tuner's container.
+data Group { id: Int, session: Int }
 
 // Whether the error only means that the process has ended meanwhile, or is hidden from this user.
 fn is_out_of_sight(pid: Int, error: io.Error) -> Bool {
@@ -33,6 +37,8 @@ pub fn threads_of(pid: Int) -> List<Int> {
 table StatField | words_after_name: Int {
   state         | 0
   parent        | 1
+  group         | 2
+  session       | 3
   page_faults   | 7
   thread_count  | 17
   wait_status   | 49
@@ -46,11 +52,21 @@ fn word_in(stat: [u8], field: StatField) -> [u8]? {
 
 fn field_in(stat: [u8], field: StatField) -> Int? { (try word_in(stat, field)).to_int() }
 
-// Returns a zombie's wait status, which is 0 if it exited with 0 or if the kernel won't say. One
-// that has other threads has only lost its main thread, and is still running.
+// A zombie that has other threads has only lost its main thread, and is still running.
+fn has_ended(stat: [u8]) -> Bool {
+  word_in(stat, :state) == "Z" and field_in(stat, :thread_count) == 1
+}
+
+// Returns none for a process that has ended.
+fn group_in(stat: [u8]) -> Group? {
+  if has_ended(stat) { return none }
+  Group { id: try field_in(stat, :group), session: try field_in(stat, :session) }
+}
+
+// Returns a zombie's wait status, which is 0 if it exited with 0 or if the kernel won't say.
 pub fn zombie_status(pid: Int) -> Int? {
   stat = try read_entry(pid, "stat")
-  if word_in(stat, :state) != "Z" or field_in(stat, :thread_count) != 1 { return none }
+  if not has_ended(stat) { return none }
   field_in(stat, :wait_status)
 }
 
@@ -73,13 +89,14 @@ pub fn ignores(pid: Int, signal: unix.SignalKind) -> Bool {
 }
 
 pub fn ProcessTable.read() -> ProcessTable {
-  var table = ProcessTable { parents: Map(), children: Map(), page_faults: Map() }
+  var table = ProcessTable { parents: Map(), children: Map(), groups: Map(), page_faults: Map() }
   for name in io.list_names("/proc") {
     pid = name.to_int() else continue
     stat = read_entry(pid, "stat") else continue
     parent = field_in(stat, :parent) else continue
     table.parents[pid] = parent
     table.children.get_or_insert(parent, []).push(pid)
+    if group_in(stat) is some(group) { table.groups[pid] = group }
     if field_in(stat, :page_faults) is some(faults) { table.page_faults[pid] = faults }
   }
 
@@ -104,4 +121,20 @@ pub fn ProcessTable.trial_of(self, simulator: Int, tuner: Int) -> Set<Int> {
   }
 
   found
+}
+
+// Whether the process's group is orphaned, which is how Linux tells that no shell could resume it.
+pub fn ProcessTable.is_orphaned(self, pid: Int) -> Bool {
+  own = @groups.get(pid) else return false
+  not @groups.any((member, group) => group == own and @could_be_shell_of(own, @parents[member]))
+}
+
+// A shell is in another group of the same session.
+fn ProcessTable.could_be_shell_of(self, job: Group, parent: Int) -> Bool {
+  // A container's process 1 can be one, but not the machine's, which has the kernel's 2 beside it.
+  if parent <= 1 and @parents.get(2) == 0 and @groups.get(2)?.session == 0 { return false }
+
+  // One that's out of sight is in another session if this group began its own.
+  group = @groups.get(parent) else return job.id != job.session or job.id == 0
+  group.session == job.session and group.id != job.id
 }

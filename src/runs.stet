@@ -126,7 +126,7 @@ pub fn Runs.wait(edit self, signals: SignalQueue, wake_at: MonotonicTime?) {
     () => signals.next(),
   )
 
-  if signal is some(:tstp) { @pause(signals) }
+  if signal is some(:tstp) and pause.has_a_shell() { @pause(signals) }
   for _, edit run in @by_plate { run.take_turn() }
 }
 
