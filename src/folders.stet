@@ -8,6 +8,9 @@ pub type Folder { pub readonly name: Path, opened: io.Folder }
 // The name no longer leads to the folder that was opened.
 pub data Lost {}
 
+// Another tuner has locked it.
+pub data InUse { name: Text }
+
 pub fn Folder.open_or_create(name: Path) -> Folder {
   Folder { name, opened: io.Folder.open_or_create(name) }
 }
@@ -16,8 +19,9 @@ pub fn Folder.open_to_read(name: Path) -> Folder {
   Folder { name, opened: io.Folder.open_to_read(name) }
 }
 
-// Fails with :busy if another tuner has it.
-pub fn Folder.lock(self) -> io.Lock { @opened.lock(0s) }
+pub fn Folder.lock(self) -> io.Lock {
+  @opened.lock(0s) catch io.Error { reason: :busy, .. } { fail InUse { name: "{@name.display()}" } }
+}
 
 pub fn Folder.check_in_place(self) {
   // A loop of links is :invalid.

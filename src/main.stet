@@ -68,11 +68,10 @@ fn show(plan_file: Path, folder_name: Path) -> u8 {
 }
 
 fn tune(plan_file: Path, folder_name: Path) -> u8 {
-  claim if succeeds and tuner.run called {
+  claim if succeeds {
     any tuner.run(wanted, _, _, _) returned ended { is_answer(wanted, ended.1, result) }
   }
 
-  claim if succeeds and tuner.run never called { result == 2 }
   claim if succeeds {
     after tuner.run(_, _, _, _) returned _ { results.save_map returned _ }
   }
@@ -101,10 +100,7 @@ fn tune(plan_file: Path, folder_name: Path) -> u8 {
 
   wanted = plan.parse(io.read(plan_file))
   folder = Folder.open_or_create(folder_name)
-  _lock = folder.lock() catch io.Error { reason: :busy, .. } {
-    return complain(2, "another tuner is using {folder_name.display()}")
-  }
-
+  _lock = folder.lock()
   earlier = results.load(folder, wanted)
   if not earlier.is_empty() {
     io.print_error("resuming after {earlier.size.with_noun("trial", "trials")}")
@@ -162,6 +158,7 @@ fn main() -> u8 {
   perform(action) catch failure {
     complain(2, match failure {
       plan.Invalid(e) => "the plan has a mistake: {e.reason}"
+      folders.InUse(e) => "another tuner is using {e.name}"
       folders.Lost(_) => "the folder was moved or deleted"
       results.Unusable(e) => "can't go on from the folder's trials.json: {e.reason}"
       runs.CannotRun(e) => "can't run the simulator: {e.reason}"
