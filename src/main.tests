@@ -532,12 +532,15 @@ test "an old tuner leaves a new search under the same name alone" with scenarios
 // What has the name "out" once the search's folder has lost it.
 type Successor = nothing | file | empty_folder | other_search
 
-fn take_folder_away(is_deleted: Bool, successor: Successor) {
-  if is_deleted {
-    io.remove_tree("out", durable: false)
-  } else {
-    io.rename("out", "old", durable: false)
+// A save can put a file there while it's being emptied, and then she has to try again.
+fn delete_folder() {
+  io.remove_tree("out", durable: false) catch io.Error { reason: :not_empty, .. } {
+    delete_folder()
   }
+}
+
+fn take_folder_away(is_deleted: Bool, successor: Successor) {
+  if is_deleted { delete_folder() } else { io.rename("out", "old", durable: false) }
 
   if successor is :file { io.save("out", "hers", durable: false) }
   if successor is :empty_folder | :other_search { io.make_folders("out", durable: false) }
