@@ -1419,14 +1419,20 @@ test "whatever trouble is ahead of it in the list, a winner is reached by runnin
       + `"crash_radius_mm": 0, "time_limit_seconds": 1`
     write_list(["top"], tops("{listed.join(" ")} 3.5"), settings)
 
-    // Each run that gives up has spent a trial on one of them, and two are all that a plate gets.
+    // Each run that gives up sets aside a trial of one of them, and two cost a plate its place.
     for _ in 0..=2 * entries.size {
-      if run_command(tune_command).exit_code != 2 { break }
+      earlier = copy Exec.calls
+      exit_code = run_command(tune_command).exit_code
+      started = Exec.calls[earlier.size..]
+      ahead = started[..started.find(["sim", "top=3.50"]) else started.size]
+      for words in ahead {
+        expect starts_of(earlier, words[1]) < 2 and starts_of(ahead, words[1]) <= 2
+      }
+
+      if exit_code != 2 { break }
     }
 
     expect run_command("show plan.json out").exit_code == 0
-    winner = Exec.calls.find_where(words => words[1] == "top=3.50") else panic("it has finished")
-    expect listed.all(top => starts_of(Exec.calls[..winner], "top={top}") <= 2)
   })
 }
 
