@@ -586,6 +586,28 @@ test "whenever and however its folder loses its name, the tuner stops and touche
   })
 }
 
+test "a tuner that has lost its folder exits with 2, at whatever moment it's interrupted"
+    with scenarios {
+  with_tool(() => {
+    write_plan("2.1")
+    Exec.register("sim", steady(105), ["top=2.00"])
+    Exec.register("sim", hanging(), ["top=2.10"])
+
+    // This tries each millisecond from just before the save until it has killed the other trial.
+    var delay = 190ms, has_stopped = false
+    while not has_stopped {
+      tuner = start_command(tune_command)
+      scenarios.wait(200ms)
+      scenarios.main_host().run_function(() => delete_folder() catch e { panic("{e}") })
+      scenarios.wait(delay)
+      has_stopped = not tuner.stderr().is_empty()
+      tuner.signal(:int)
+      expect tuner.wait_for_exit(1s) == 2 and tuner.stdout().is_empty() and tuner.stderr() == moved
+      delay += 1ms
+    }
+  })
+}
+
 test "a simulator that can't be started is no crash" with scenarios {
   with_tool(() => {
     write_plan("2.2")
