@@ -107,13 +107,15 @@ fn tune(plan_file: Path, folder_name: Path) -> u8 {
   }
 
   print_errors(report.unfit_entries(wanted, earlier))
-  ((ending, history), received) = sockets.receive_signals(pause.signals_to_catch(), signals => {
+  (ended, received) = sockets.receive_signals(pause.signals_to_catch(), signals => {
     sockets.until_signal([:int, :term, :hup], shutdown_time, () => {
-      tuner.run(wanted, folder, earlier, signals)
+      // If this failed just as a signal came, the tuner would end by that signal, and not with 2.
+      some(tuner.run(wanted, folder, earlier, signals)) catch folders.Lost(_) { none }
     })
   })
 
   // Even after a signal, she mustn't be told that the same command would go on.
+  (ending, history) = ended else fail folders.Lost {}
   folder.check_in_place()
   if received is some(signal) { Signals.exit_with_signal(signal) }
 
