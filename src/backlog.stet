@@ -2,8 +2,7 @@
 //
 // Once a terminal has been full, even an empty one may have a better estimate behind it, in the
 // pipe to a `tee`. But a trial may also print forever. So a hopeless one that has a backlog gets a
-// limited
-// *reprieve*, which a hold begins again.
+// limited *reprieve*, which a hold begins again.
 
 // This is more than a terminal and a few pipes hold.
 pub const max_bytes = 1 << 20
