@@ -1385,8 +1385,8 @@ test "a listed plate runs once her steps include it, and then needs no mention" 
   })
 }
 
-fn is_saved_finished(top: Int) -> Bool {
-  (read_file("out/trials.json") else "").contains("[{top}]," + `"outcome":{"finished"`)
+fn is_saved_as(kind: Str, top: Int) -> Bool {
+  (read_file("out/trials.json") else "").contains("[{top}]," + `"outcome":{"` + kind)
 }
 
 // One run of the tuner, with a list of its own. An entry is a number of steps above 2.50 mm.
@@ -1404,10 +1404,12 @@ test "however it's stopped and the list is changed, what's waiting goes first an
     Exec.register("sim", steady(104, estimates: 9), ["top=2.60"])
     for sitting in sittings {
       listed = sitting.entries.map(entry => 250 + 5 * entry)
-      done = List.filled_by(21, i => 250 + 5 * i).filter(is_saved_finished)
+      done = List.filled_by(21, i => 250 + 5 * i).filter(top => is_saved_as("finished", top))
       var waiting = List<Text>()
       for top in listed {
-        if not done.has(top) { waiting.push_unique("top={plan.millimeters_text(top)}") }
+        // The search may have cut it short before it was listed, and then it has had its trial.
+        if done.has(top) or is_saved_as("stopped", top) { continue }
+        waiting.push_unique("top={plan.millimeters_text(top)}")
       }
 
       entries = tops(listed.map(top => plan.millimeters_text(top)).join(" "))
