@@ -19,7 +19,7 @@ import ./trials { Forecast, Outcome, Stop }
 pub data CannotRun { reason: Text }
 
 // How often the simulators' memory is measured, and they're looked at to see if they've exited.
-const check_interval = 100ms
+const poll_interval = 100ms
 
 // How long a simulator's helpers may go on printing once it has exited with 0.
 const helper_time = 1s
@@ -52,11 +52,11 @@ pub data Ended { choice: Choice, outcome: Outcome }
 pub type Runs {
   processes: Children<Plate>,
   by_plate: Map<Plate, Run> = Map(),
-  next_check: MonotonicTime,
+  next_poll: MonotonicTime,
 }
 
 pub fn Runs.new() -> Runs {
-  Runs { processes: Children<Plate>.new(max_queued_bytes: 0), next_check: Clock.monotonic() }
+  Runs { processes: Children<Plate>.new(max_queued_bytes: 0), next_poll: Clock.monotonic() }
 }
 
 pub fn Runs.plates(self) -> List<Plate> { @by_plate.keys() }
@@ -109,11 +109,11 @@ pub fn Runs.start(edit self, plan: Plan, choice: Choice) {
   @by_plate[choice.plate] = Run { choice, terminal, transcript, unread, deadline }
 }
 
-// Waits until some simulator has written or ended, it's time to check their limits, the task is
-// canceled, or it's `wake_at`. Then takes in what they have printed. After a Ctrl-Z, it returns
-// only once it's resumed.
+// Waits until some simulator has written or ended, it's time to poll them, the task is canceled, or
+// it's `wake_at`. Then takes in what they have printed. After a Ctrl-Z, it returns only once it's
+// resumed.
 pub fn Runs.wait(edit self, signals: SignalQueue, wake_at: MonotonicTime?) {
-  var until = @next_check, terminals = List<exec.Awaited>()
+  var until = @next_poll, terminals = List<exec.Awaited>()
   if wake_at is some(time) { until = min(until, time) }
   for _, run in @by_plate {
     if run.deadline is some(deadline) { until = min(until, deadline) }
@@ -285,9 +285,9 @@ fn Run.is_late(self) -> Bool {
 }
 
 pub fn Runs.enforce_limits(edit self, plan: Plan) {
-  is_check_due = Clock.monotonic() >= @next_check
+  is_poll_due = Clock.monotonic() >= @next_poll
   for plate, edit run in @by_plate {
-    if not is_check_due and not run.is_late() { continue }
+    if not is_poll_due and not run.is_late() { continue }
     child = @processes.child(plate) else continue
     run.look_for_exit(child)
     if not run.is_late() { continue }
@@ -302,9 +302,9 @@ pub fn Runs.enforce_limits(edit self, plan: Plan) {
     run.deadline = none
   }
 
-  if is_check_due {
+  if is_poll_due {
     @enforce_memory_limit(plan.memory_limit)
-    @next_check = Clock.monotonic() + check_interval
+    @next_poll = Clock.monotonic() + poll_interval
   }
 }
 
