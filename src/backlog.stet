@@ -44,16 +44,17 @@ pub fn Backlog.note_turn(edit self, bytes: Size, is_full: Bool, now: MonotonicTi
 // Its output may be waiting behind its errors.
 pub fn Backlog.note_many_errors(edit self, now: MonotonicTime) { @last_heard = now }
 
-// Ask after each turn, since this begins the reprieve, and calls it off for a trial that recovers.
-pub fn Backlog.allows_cut(edit self, is_hopeless: Bool) -> Bool {
-  claim is_hopeless or not result
-
+// Call this after each turn. It begins a reprieve, or calls one off for a trial that has recovered.
+pub fn Backlog.update_reprieve(edit self, is_hopeless: Bool) {
   if not is_hopeless or @last_heard is none {
     @reprieve = none
-    return is_hopeless
+  } else if @reprieve is none {
+    @reprieve = Reprieve { bytes_left: max_bytes, until: @last_turn + reprieve_time }
   }
+}
 
-  reprieve = @reprieve else Reprieve { bytes_left: max_bytes, until: @last_turn + reprieve_time }
-  @reprieve = reprieve
+// Whether there's no backlog, or its reprieve is used up.
+pub fn Backlog.allows_cut(self) -> Bool {
+  reprieve = @reprieve else return @last_heard is none
   reprieve.bytes_left == 0 or (@last_turn >= reprieve.until and not @is_full)
 }

@@ -9,7 +9,8 @@ fn Turns.new() -> Turns {
 fn Turns.read(edit self, bytes: Size, after: Duration) -> Bool {
   @now += after
   @backlog.note_turn(bytes, is_full: bytes == 4000, now: @now)
-  @backlog.allows_cut(is_hopeless: true)
+  @backlog.update_reprieve(is_hopeless: true)
+  @backlog.allows_cut()
 }
 
 test "a trial with no backlog is cut at once, and one that falls silent soon after" {
@@ -41,6 +42,7 @@ test "whatever came before a hold, its backlog gets a second or a MiB, and no mo
 test "a trial that recovers gets a whole reprieve the next time" {
   var turns = Turns.new()
   while not turns.read(4000, after: 1ms) {}
-  expect not turns.backlog.allows_cut(is_hopeless: false)
+  turns.backlog.update_reprieve(is_hopeless: false)
+  expect not turns.backlog.allows_cut()
   expect not turns.read(4000, after: 1ms)
 }

@@ -227,18 +227,33 @@ pub fn Runs.cut_hopeless_short(edit self, plan: Plan, rule: Cutoff) {
   claim before Children<Plate>.stop(_, _) { last Run.condemn(_, _, plan, rule) returned true }
 
   for plate, edit run in @by_plate {
+    run.update_reprieve(plan, rule)
     if run.grounds_to_cut(plan, rule) is none { continue }
     child = @processes.child(plate) else continue
     if run.condemn(child, plan, rule) { @processes.stop(plate) }
   }
 }
 
+fn Run.may_be_cut_short(self) -> Bool {
+  @choice.may_be_cut_short and @stop is none and not @has_exited
+}
+
+fn Run.hopeless_forecast(self, plan: Plan, rule: Cutoff) -> Forecast? {
+  forecast = try @transcript.forecast()
+  if rule.is_hopeless(plan, forecast) { forecast } else { none }
+}
+
+fn Run.update_reprieve(edit self, plan: Plan, rule: Cutoff) {
+  if @may_be_cut_short() {
+    @unread.update_reprieve(@hopeless_forecast(plan, rule) is not none)
+  }
+}
+
 // The hopeless forecast, if the run may be cut short on what the tuner has seen of it.
-fn Run.grounds_to_cut(edit self, plan: Plan, rule: Cutoff) -> Forecast? {
-  if @stop is not none or @has_exited or not @choice.may_be_cut_short { return none }
-  forecast = @transcript.forecast()
-  is_hopeless = forecast is some(latest) and rule.is_hopeless(plan, latest)
-  if @unread.allows_cut(is_hopeless) { forecast } else { none }
+fn Run.grounds_to_cut(self, plan: Plan, rule: Cutoff) -> Forecast? {
+  claim if result is some(forecast) { rule.is_hopeless(plan, forecast) }
+
+  if @may_be_cut_short() and @unread.allows_cut() { @hopeless_forecast(plan, rule) } else { none }
 }
 
 // Takes a last look, since the tuner may have been held up for any time since the run's turn. If
@@ -258,6 +273,7 @@ fn Run.condemn(edit self, child: exec.ChildId, plan: Plan, rule: Cutoff) -> Bool
 
   @look_for_exit(child)
   @take_turn()
+  @update_reprieve(plan, rule)
   forecast = @grounds_to_cut(plan, rule) else return false
   if Clock.monotonic() - began > max_look_time { return false }
   @stop = :hopeless(forecast)
