@@ -46,3 +46,21 @@ test "a trial that recovers gets a whole reprieve the next time" {
   expect not turns.backlog.allows_cut()
   expect not turns.read(4000, after: 1ms)
 }
+
+test "after an exit, helpers are held up until a turn isn't full, or a MiB has been read" {
+  var turns = Turns.new()
+  _ = turns.read(4000, after: 1ms)
+  expect not turns.backlog.holds_up_helpers()
+
+  // The reprieve's bytes don't count, and a hold changes nothing.
+  turns.backlog.note_exit()
+  (bytes, expected_turns) = each((3999, 1), (4000, (1 << 20).ceil_div(4000)))
+  gap = each(1ms, 1h)
+  for _ in 0..expected_turns {
+    expect turns.backlog.holds_up_helpers()
+    turns.now += gap
+    turns.backlog.note_turn(bytes, is_full: bytes == 4000, now: turns.now)
+  }
+
+  expect not turns.backlog.holds_up_helpers()
+}

@@ -35,7 +35,6 @@ const max_look_time = 20ms
 // - `stop` is set before the tuner kills the run, so that its death isn't taken for a crash.
 // - `has_exited` says that the simulator itself has been seen to end.
 // - `deadline` is when its time is up, or else its helpers'. It's none once they're being killed.
-// - `backlog_bytes` is how much more the tuner may catch up on before the helpers' time begins.
 type Run {
   choice: Choice,
   terminal: Pty,
@@ -44,7 +43,6 @@ type Run {
   stop: Stop? = none,
   has_exited: Bool = false,
   deadline: MonotonicTime?,
-  backlog_bytes: Size = 0,
 }
 
 pub data Ended { choice: Choice, outcome: Outcome }
@@ -133,12 +131,10 @@ pub fn Runs.wait(edit self, signals: SignalQueue, wake_at: MonotonicTime?) {
 fn Run.take_turn(edit self) {
   bytes = @terminal.read(max_turn_bytes)
   @transcript.add_output(bytes)
-  is_full = bytes.size == max_turn_bytes
-  @unread.note_turn(bytes.size, is_full, Clock.monotonic())
-
-  // Helpers whose terminal has been full ever since the exit are only waiting for the tuner.
-  @backlog_bytes = if is_full { max(@backlog_bytes - bytes.size, 0) } else { 0 }
-  if @backlog_bytes > 0 and @deadline is not none { @deadline = Clock.monotonic() + helper_time }
+  @unread.note_turn(bytes.size, is_full: bytes.size == max_turn_bytes, now: Clock.monotonic())
+  if @unread.holds_up_helpers() and @deadline is not none {
+    @deadline = Clock.monotonic() + helper_time
+  }
 }
 
 fn Run.add_errors(edit self, bytes: [u8]) {
@@ -293,7 +289,7 @@ fn Run.look_for_exit(edit self, child: exec.ChildId) {
   status = proc.zombie_status(Exec.pid(child)) else return
   @has_exited = true
   @deadline = Clock.monotonic() + if status == 0 { helper_time } else { 0s }
-  if status == 0 { @backlog_bytes = backlog.max_bytes }
+  if status == 0 { @unread.note_exit() }
 }
 
 fn Run.is_late(self) -> Bool {
