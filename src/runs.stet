@@ -31,19 +31,37 @@ const max_turn_bytes = 4000
 // If the last look at a hopeless run takes longer, the tuner may have been held up in the middle.
 const max_look_time = 20ms
 
-// A run lasts until all of its processes are gone.
-// - `stop` is set before the tuner kills the run, so that its death isn't taken for a crash.
-// - `has_exited` says that the simulator itself has been seen to end.
-// - `deadline` is when its time is up, or else its helpers'. It's none once they're being killed.
-type Run {
-  choice: Choice,
-  terminal: Pty,
-  transcript: Transcript,
-  unread: Backlog,
-  stop: Stop? = none,
-  has_exited: Bool = false,
-  deadline: MonotonicTime?,
+// What the tuner has seen of a run, and has done about it. A run lasts until all of its processes
+// are gone, so in the last three states it's only waited for.
+type State =
+  | simulating(deadline: MonotonicTime)
+  | helpers_left(deadline: MonotonicTime)  // The simulator itself has exited.
+  | over                                   // It has exited, and any helpers are being killed.
+  | out_of_time                            // Its status will say whether the time limit got it.
+  | stopped(Stop)                          // The tuner is killing it, so its death is no crash.
+
+fn State.deadline(self) -> MonotonicTime? {
+  match self {
+    :simulating(deadline) | :helpers_left(deadline) => deadline
+    :over | :out_of_time | :stopped(_) => none
+  }
 }
+
+fn State.is_ending(self) -> Bool { self is :over | :out_of_time | :stopped(_) }
+
+fn State.is_late(self) -> Bool {
+  @deadline() is some(deadline) and Clock.monotonic() >= deadline
+}
+
+fn State.after_pause(self, length: Duration) -> State {
+  match self {
+    :simulating(deadline) => :simulating(deadline: deadline + length)
+    :helpers_left(deadline) => :helpers_left(deadline: deadline + length)
+    :over | :out_of_time | :stopped(_) => self
+  }
+}
+
+type Run { choice: Choice, state: State, terminal: Pty, transcript: Transcript, unread: Backlog }
 
 pub data Ended { choice: Choice, outcome: Outcome }
 
@@ -73,7 +91,9 @@ pub fn Runs.start(edit self, plan: Plan, choice: Choice) {
 
   // Its outcome will go down under that plate, and it can be cut short only if the choice allows.
   claim if succeeds {
-    @by_plate.get(choice.plate) is some(run) and run.choice == choice and run.stop is none
+    @by_plate.get(choice.plate) is some(run)
+      and run.choice == choice
+      and run.state is :simulating(_)
   }
 
   terminal = match Ptys.open() {
@@ -102,9 +122,9 @@ pub fn Runs.start(edit self, plan: Plan, choice: Choice) {
   }
 
   transcript = Transcript.new(plan.tone_names)
-  deadline = Clock.monotonic() + plan.time_limit
+  state = State.simulating(deadline: Clock.monotonic() + plan.time_limit)
   unread = Backlog.new(Clock.monotonic())
-  @by_plate[choice.plate] = Run { choice, terminal, transcript, unread, deadline }
+  @by_plate[choice.plate] = Run { choice, state, terminal, transcript, unread }
 }
 
 // Waits until some simulator has written or ended, it's time to poll them, the task is canceled, or
@@ -114,7 +134,7 @@ pub fn Runs.wait(edit self, signals: SignalQueue, wake_at: MonotonicTime?) {
   var until = @next_poll, terminals = List<exec.Awaited>()
   if wake_at is some(time) { until = min(until, time) }
   for _, run in @by_plate {
-    if run.deadline is some(deadline) { until = min(until, deadline) }
+    if run.state.deadline() is some(deadline) { until = min(until, deadline) }
     terminals.push(:readable(run.terminal.reader.id()))
   }
 
@@ -132,8 +152,8 @@ fn Run.take_turn(edit self) {
   bytes = @terminal.read(max_turn_bytes)
   @transcript.add_output(bytes)
   @unread.note_turn(bytes.size, is_full: bytes.size == max_turn_bytes, now: Clock.monotonic())
-  if @unread.holds_up_helpers() and @deadline is not none {
-    @deadline = Clock.monotonic() + helper_time
+  if @unread.holds_up_helpers() and @state is :helpers_left(_) {
+    @state = :helpers_left(deadline: Clock.monotonic() + helper_time)
   }
 }
 
@@ -148,9 +168,7 @@ fn Runs.pause(edit self, signals: SignalQueue) {
   simulators = @plates().filter_map(plate => Exec.pid(try @processes.child(plate)))
   pause.until_resumed(simulators, signals)
   length = Clock.monotonic() - began
-  for _, edit run in @by_plate {
-    run.deadline = run.deadline.map(deadline => deadline + length)
-  }
+  for _, edit run in @by_plate { run.state = run.state.after_pause(length) }
 }
 
 // Takes in the simulators' errors, and returns the next run that has ended.
@@ -184,7 +202,7 @@ fn Run.into_ended(take self, plan: Plan, status: exec.ExitStatus) -> Ended {
   claim if succeeds { result.choice == @choice }
 
   // Children gives these two statuses to whatever it has killed for the tuner.
-  claim if succeeds and (@stop is not none or status is :timed_out | :canceled) {
+  claim if succeeds and (@state is :stopped(_) or status is :timed_out | :canceled) {
     result.outcome is :stopped(_)
   }
 
@@ -195,7 +213,12 @@ fn Run.into_ended(take self, plan: Plan, status: exec.ExitStatus) -> Ended {
   var said = take @transcript
   said.add_output(@terminal.read(backlog.max_bytes))
   said.close()
-  stop = if @stop is none and status is :timed_out { Stop.too_slow(plan.time_limit) } else { @stop }
+  stop: Stop? = match @state {
+    :stopped(reason) => reason
+    _ if status is :timed_out => :too_slow(plan.time_limit)
+    else => none
+  }
+
   outcome = trials.outcome_of(stop, status, said.finish(), said.last_line())
     else fail CannotRun { reason: why_not_run(status) }
 
@@ -231,7 +254,7 @@ pub fn Runs.cut_hopeless_short(edit self, plan: Plan, rule: Cutoff) {
 }
 
 fn Run.may_be_cut_short(self) -> Bool {
-  @choice.may_be_cut_short and @stop is none and not @has_exited
+  @choice.may_be_cut_short and @state is :simulating(_) | :out_of_time
 }
 
 fn Run.hopeless_forecast(self, plan: Plan, rule: Cutoff) -> Forecast? {
@@ -256,9 +279,10 @@ fn Run.grounds_to_cut(self, plan: Plan, rule: Cutoff) -> Forecast? {
 // there are still grounds, it records them and returns true.
 fn Run.condemn(edit self, child: exec.ChildId, plan: Plan, rule: Cutoff) -> Bool {
   claim if succeeds and result { Run.take_turn returned _ and Run.look_for_exit returned _ }
+  claim before Run.note_stop(run, _) { run.state is :simulating(_) | :out_of_time }
   claim if succeeds and result {
-    not @has_exited
-      and @stop is some(:hopeless(forecast))
+    Run.note_stop called
+      and @state is :stopped(:hopeless(forecast))
       and @transcript.forecast() == forecast
       and rule.is_hopeless(plan, forecast)
   }
@@ -272,46 +296,42 @@ fn Run.condemn(edit self, child: exec.ChildId, plan: Plan, rule: Cutoff) -> Bool
   @update_reprieve(plan, rule)
   forecast = @grounds_to_cut(plan, rule) else return false
   if Clock.monotonic() - began > max_look_time { return false }
-  @stop = :hopeless(forecast)
-  @deadline = none
+  @note_stop(:hopeless(forecast))
   true
 }
 
+// Call this before killing the run.
+fn Run.note_stop(edit self, reason: Stop) { @state = :stopped(reason) }
+
 // Its tree's watcher leaves a simulator as a zombie for as long as any of its helpers are running.
 fn Run.look_for_exit(edit self, child: exec.ChildId) {
-  if @has_exited or @deadline is none { return }
+  if @state is not :simulating(_) { return }
   if Exec.has_ended(child) {
-    @has_exited = true
-    @deadline = none
+    @state = :over
     return
   }
 
   status = proc.zombie_status(Exec.pid(child)) else return
-  @has_exited = true
-  @deadline = Clock.monotonic() + if status == 0 { helper_time } else { 0s }
+  @state = :helpers_left(deadline: Clock.monotonic() + if status == 0 { helper_time } else { 0s })
   if status == 0 { @unread.note_exit() }
-}
-
-fn Run.is_late(self) -> Bool {
-  @deadline is some(deadline) and Clock.monotonic() >= deadline
 }
 
 pub fn Runs.enforce_limits(edit self, plan: Plan) {
   is_poll_due = Clock.monotonic() >= @next_poll
   for plate, edit run in @by_plate {
-    if not is_poll_due and not run.is_late() { continue }
+    if not is_poll_due and not run.state.is_late() { continue }
     child = @processes.child(plate) else continue
     run.look_for_exit(child)
-    if not run.is_late() { continue }
+    if not run.state.is_late() { continue }
 
     // Killing the helpers leaves the simulator's own exit status as the run's.
-    if run.has_exited {
+    if run.state is :helpers_left(_) {
       _ = Exec.signal(child, :kill, group: true)
+      run.state = :over
     } else {
       @processes.set_time_limit(plate, 0s)
+      run.state = :out_of_time
     }
-
-    run.deadline = none
   }
 
   if is_poll_due {
@@ -324,10 +344,9 @@ fn Runs.enforce_memory_limit(edit self, limit: Int) {
   table = ProcessTable.read()
   for plate, edit run in @by_plate {
     child = @processes.child(plate) else continue
-    if run.deadline is not none
+    if not run.state.is_ending()
         and memory.is_over_limit(table, Exec.pid(child), Process.pid(), limit) {
-      run.stop = :too_large(limit)
-      run.deadline = none
+      run.note_stop(:too_large(limit))
       @processes.stop(plate)
     }
   }
