@@ -10,7 +10,7 @@ pub type Phase =
   | checking
   | awaiting_recheck(MonotonicTime)
   | rechecking
-  | giving_up  // No rechecks are left, so the search ends once the running trials have.
+  | out_of_rechecks  // The search ends once the running trials have.
 
 pub type Health {
   pub readonly phase: Phase,
@@ -22,7 +22,9 @@ pub fn Health.new() -> Health {
   Health { phase: :searching, rechecks: 0, last_trouble: none }
 }
 
-pub fn Health.is_outage(self) -> Bool { @phase is :awaiting_recheck(_) | :rechecking | :giving_up }
+pub fn Health.is_outage(self) -> Bool {
+  @phase is :awaiting_recheck(_) | :rechecking | :out_of_rechecks
+}
 
 // What goes down for a trial that has just ended in this way.
 pub fn Health.judge(self, outcome: Outcome) -> Outcome {
@@ -69,6 +71,6 @@ pub fn Health.note_check(
   } else if @rechecks < plan.max_rechecks {
     :awaiting_recheck(now + plan.recheck_time)
   } else {
-    :giving_up
+    :out_of_rechecks
   }
 }

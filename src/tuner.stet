@@ -11,7 +11,7 @@ import ./plan { Plan, Plate }
 import ./report
 import ./results
 import ./runs { Ended, Runs }
-import ./search
+import ./search { Choice }
 import ./trials { Trial, Trouble }
 
 pub table Ending | message: Str {
@@ -127,8 +127,20 @@ fn Tuner.search(edit self) -> Ending {
       }
     }
 
-    if @health.phase is :check_due or @is_recheck_due() { @start_check() }
-    if @runs.count() == 0 and @health.recheck_time() is none { @give_up() }
+    if @health.phase is :check_due or @is_recheck_due() {
+      match search.choose_check(@plan, @history) {
+        some(check) => @start_check(check)
+        none if @health.is_outage() => panic("an outage forbids no plate, so one still qualifies")
+        none if @runs.count() > 0 => {}  // A running trial may yet supply a plate to check with.
+        none => {
+          // With nothing to check with, it can't tell an outage from real crashes.
+          if doubt.count(@history) > 0 { @set_doubts_aside() }
+          fail @down()
+        }
+      }
+    }
+
+    if @health.phase is :out_of_rechecks and @runs.count() == 0 { fail @down() }
     if not @watch() { return :interrupted }
   }
 
@@ -147,10 +159,8 @@ fn Tuner.what_ran_out(self) -> Ending {
   if trials.used(@history) >= @plan.max_trials { :out_of_trials } else { :out_of_plates }
 }
 
-// There are doubts left only if there was no plate to check with.
-fn Tuner.give_up(edit self) {
-  if doubt.count(@history) > 0 { @set_doubts_aside() }
-  fail Down { last_trouble: @health.last_trouble else panic("only trouble stops a search") }
+fn Tuner.down(self) -> Down {
+  Down { last_trouble: @health.last_trouble else panic("only trouble stops a search") }
 }
 
 fn Tuner.start_trials(edit self) {
@@ -174,7 +184,8 @@ fn Tuner.start_trials(edit self) {
 }
 
 // A job is always free for it, since nothing has started in place of the run that made it due.
-fn Tuner.start_check(edit self) {
+fn Tuner.start_check(edit self, check: Choice) {
+  proved require search.choose_check(@plan, @history) == check
   claim before Runs.start(_, plan, choice) {
     plan == old @plan
       and plan.allows(choice.plate)
@@ -184,15 +195,7 @@ fn Tuner.start_check(edit self) {
       and not choice.may_be_cut_short
   }
 
-  choice = search.choose_check(@plan, @history) else {
-    if @health.is_outage() {
-      panic("an outage forbids no plate, so the first check's still qualifies")
-    }
-
-    return
-  }
-
-  @runs.start(@plan, choice)
+  @runs.start(@plan, check)
   @health.begin_check()
 }
 
