@@ -168,7 +168,7 @@ fn tally(history: [Trial]) -> Text {
   cut = history.count(trial => trial.outcome is :stopped(:hopeless(_)))
   killed = history.count(trial => trial.outcome is :stopped(:too_slow(_) | :too_large(_)))
   failed = history.count(trial => trial.outcome is :failed(_))
-  set_aside = history.count(trial => trial.outcome is :set_aside(_))
+  set_aside = trials.count_set_aside(history)
   "Trials: {finished} finished, {cut} cut short, {killed} killed at a limit, {failed} failed.\n"
     + "Repeatable crashes: {trials.crashes(history).size}.\n"
     + if set_aside > 0 { "Set aside in outages: {set_aside}.\n" } else { "" }

@@ -89,6 +89,10 @@ pub fn outcome_of(
 // How much of `max_trials` these have used up.
 pub fn used(trials: [Trial]) -> Size { trials.count(trial => trial.outcome is not :set_aside(_)) }
 
+pub fn count_set_aside(trials: [Trial]) -> Size {
+  trials.count(trial => trial.outcome is :set_aside(_))
+}
+
 // The plates that have a trial that isn't set aside.
 pub fn tried(trials: [Trial]) -> Set<Plate> {
   claim every plate: Plate {

@@ -276,11 +276,10 @@ fn Tuner.record(edit self, ended: Ended) {
   claim succeeds == (Tuner.save returned _)
   claim doubt.keeps(old @history, @history)
 
-  outcome = @health.judge(ended.outcome)
-  @save(doubt.with_trial(@history, ended.choice, outcome))
+  set_aside = @save(doubt.with_trial(@history, ended.choice, @health.judge(ended.outcome)))
   @health.note_trial(@plan, @history, ended.outcome.trouble())
   io.print_error(report.latest_trial(@plan, @history))
-  if outcome is :set_aside(_) { io.print_error(report.outage(1)) }
+  report_outage(set_aside)
 }
 
 fn Tuner.record_check(edit self, ended: Ended) {
@@ -299,11 +298,10 @@ fn Tuner.record_check(edit self, ended: Ended) {
   }
 
   trouble = ended.outcome.trouble()
-  count = doubt.count(@history)
-  @save(doubt.with_check(@history, ended.choice, has_passed: trouble is none))
+  set_aside = @save(doubt.with_check(@history, ended.choice, has_passed: trouble is none))
   @health.note_check(@plan, @history, trouble, Clock.monotonic())
   io.print_error(report.check(@plan, ended.choice.plate, trouble))
-  if trouble is not none and count > 0 { io.print_error(report.outage(count)) }
+  report_outage(set_aside)
 }
 
 fn Tuner.set_doubts_aside(edit self) {
@@ -311,13 +309,16 @@ fn Tuner.set_doubts_aside(edit self) {
   claim before io.print_error(_) { Tuner.save returned _ }
   claim before Tuner.save(_, saved) { saved == doubt.set_aside(old @history) }
 
-  count = doubt.count(@history)
-  @save(doubt.set_aside(@history))
-  io.print_error(report.outage(count))
+  report_outage(@save(doubt.set_aside(@history)))
 }
 
-// Makes this the history, first on disk and then in map.txt.
-fn Tuner.save(edit self, take history: List<Trial>) {
+fn report_outage(set_aside: Int) {
+  if set_aside > 0 { io.print_error(report.outage(set_aside)) }
+}
+
+// Makes this the history, first on disk and then in map.txt. Returns how many trials that has newly
+// set aside.
+fn Tuner.save(edit self, take history: List<Trial>) -> Int {
   // No save loses a trial, sets aside one that isn't in doubt, or brings one back.
   proved require doubt.keeps(@history, history)
   claim before results.save(folder, _, saved) { folder == old @folder and saved == old history }
@@ -332,11 +333,13 @@ fn Tuner.save(edit self, take history: List<Trial>) {
   claim @history == if results.save returned _ { old history } else { old @history }
   claim succeeds == (results.save returned _ and results.save_map returned _)
 
+  set_aside = trials.count_set_aside(history) - trials.count_set_aside(@history)
   as_cleanup(() => results.save(@folder, @plan, history))
   @rule = cutoff.learn(@plan, history)
   @is_on_target = trials.meets_targets(@plan, history)
   @history = history
   as_cleanup(() => @save_map())
+  set_aside
 }
 
 fn Tuner.save_map(self) {
