@@ -7,7 +7,7 @@ const a: plan.Plate = [250, 300]
 fn history_of(ended: [(Trial, Size)]) -> List<Trial> {
   var history = List<Trial>()
   for (trial, earlier_trials) in ended {
-    choice = Choice { plate: trial.plate, may_be_cut_short: true, earlier_trials }
+    choice = Choice { plate: trial.plate, kind: :cuttable_trial, earlier_trials }
     history = with_trial(history, choice, trial.outcome)
   }
 

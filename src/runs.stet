@@ -238,7 +238,7 @@ fn why_not_run(status: exec.ExitStatus) -> Text {
 pub fn Runs.cut_hopeless_short(edit self, plan: Plan, rule: Cutoff) {
   claim before Children<Plate>.stop(_, plate) {
     (old @by_plate).get(plate) is some(run)
-      and run.choice.may_be_cut_short
+      and run.choice.kind is :cuttable_trial
       and run.transcript.forecast() is some(forecast)
       and rule.is_hopeless(plan, forecast)
   }
@@ -254,7 +254,7 @@ pub fn Runs.cut_hopeless_short(edit self, plan: Plan, rule: Cutoff) {
 }
 
 fn Run.may_be_cut_short(self) -> Bool {
-  @choice.may_be_cut_short and @state is :simulating(_) | :out_of_time
+  @choice.kind is :cuttable_trial and @state is :simulating(_) | :out_of_time
 }
 
 fn Run.hopeless_forecast(self, plan: Plan, rule: Cutoff) -> Forecast? {

@@ -13,13 +13,13 @@ const full_run_interval = 10
 // search from everything beyond it. These come halfway between the full runs, which need to finish.
 const bold_interval = 10
 
+pub type Kind =
+  | cuttable_trial  // It's cut short if it looks hopeless.
+  | full_trial
+  | check  // It reruns a finished plate in full, to see whether the simulator works.
+
 // `earlier_trials` is how many trials had ended when it was chosen.
-pub data Choice {
-  plate: Plate,
-  may_be_cut_short: Bool,
-  earlier_trials: Size,
-  is_check: Bool = false,
-}
+pub data Choice { plate: Plate, kind: Kind, earlier_trials: Size }
 
 // Returns none if there's no plate left to try.
 pub fn choose(plan: Plan, history: [Trial], running: [Plate]) -> Choice? {
@@ -27,7 +27,7 @@ pub fn choose(plan: Plan, history: [Trial], running: [Plate]) -> Choice? {
   claim if result is some(choice) { not trials.is_forbidden(plan, history, choice.plate) }
   claim if result is some(choice) { not running.has(choice.plate) }
   claim if result is some(choice) {
-    choice.earlier_trials == history.size and not choice.is_check
+    choice.earlier_trials == history.size and choice.kind is not :check
   }
 
   // It gives up only once every plate has been tried, is running or is near a repeatable crash.
@@ -56,7 +56,7 @@ pub fn choose(plan: Plan, history: [Trial], running: [Plate]) -> Choice? {
   }
 
   // A retry is never cut short, since it has to show whether the failure repeats.
-  claim if result is some(choice) and choice.may_be_cut_short {
+  claim if result is some(choice) and choice.kind is :cuttable_trial {
     every trial in history {
       trial.plate != choice.plate or trial.outcome is :set_aside(_)
     }
@@ -64,7 +64,7 @@ pub fn choose(plan: Plan, history: [Trial], running: [Plate]) -> Choice? {
 
   // She gets the tones of a listed plate, and never pays for a finished plate twice.
   claim if result is some(choice) and plan.first_plates.has(choice.plate) {
-    not choice.may_be_cut_short
+    choice.kind is :full_trial
   }
 
   claim if result is some(choice) { not has_finished(history, choice.plate) }
@@ -87,7 +87,8 @@ pub fn choose(plan: Plan, history: [Trial], running: [Plate]) -> Choice? {
   plate = try candidate(plan, history, room, is_bold, edit rng)
   is_new = history.all(trial => trial.plate != plate or trial.outcome is :set_aside(_))
   may_be_cut_short = is_new and not plan.first_plates.has(plate) and number % full_run_interval != 0
-  Choice { plate, may_be_cut_short, earlier_trials: history.size }
+  kind: Kind = if may_be_cut_short { :cuttable_trial } else { :full_trial }
+  Choice { plate, kind, earlier_trials: history.size }
 }
 
 pub spec fn has_finished(history: [Trial], plate: Plate) -> Bool {
@@ -177,7 +178,7 @@ fn displaced_plates(history: [Trial]) -> Set<Plate> {
 // The best finished plate that may still be simulated, if there is one.
 pub fn choose_check(plan: Plan, history: [Trial]) -> Choice? {
   claim if result is some(choice) {
-    choice.is_check and not choice.may_be_cut_short and choice.earlier_trials == history.size
+    choice.kind is :check and choice.earlier_trials == history.size
   }
 
   claim if result is some(choice) {
@@ -204,7 +205,7 @@ pub fn choose_check(plan: Plan, history: [Trial]) -> Choice? {
   })
 
   plate = usable[(try trials.best(plan, usable)).index].plate
-  Choice { plate, may_be_cut_short: false, earlier_trials: history.size, is_check: true }
+  Choice { plate, kind: :check, earlier_trials: history.size }
 }
 
 spec fn can_check_with(plan: Plan, history: [Trial], trial: Trial) -> Bool {

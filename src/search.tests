@@ -10,8 +10,7 @@ const a: Plate = [250, 300]
 
 test "a failure is retried next, in full, and by one trial only" {
   plan = small_plan()
-  expect choose(plan, [failed(a)], [])
-    == Choice { plate: a, may_be_cut_short: false, earlier_trials: 1 }
+  expect choose(plan, [failed(a)], []) == Choice { plate: a, kind: :full_trial, earlier_trials: 1 }
   expect choose(plan, [failed(a)], [a])?.plate != a
   expect choose(plan, [failed(a), failed(a)], [])?.plate != a
   expect choose(plan, [failed(a), stopped(a, :too_slow(1h))], [])?.plate != a
@@ -27,7 +26,7 @@ test "a failure isn't retried once a change to the plan has put it off the steps
 test "a plate whose trials were set aside is as new" {
   plan = Plan { ..small_plan(), zones: [Zone { name: "top", thinnest: 200, thickest: 200 }] }
   expect choose(plan, [samples.set_aside([200]), failed([1]), samples.set_aside([200])], [])
-    == Choice { plate: [200], may_be_cut_short: true, earlier_trials: 3 }
+    == Choice { plate: [200], kind: :cuttable_trial, earlier_trials: 3 }
 }
 
 const b: Plate = [200, 400]
@@ -38,8 +37,8 @@ test "listed plates come in their order, after any retry, and run in full" {
   plan = listing([a, a, b])
   other: Plate = [300, 250]
   expect choose(plan, [finished(other, 9)], [])
-    == Choice { plate: a, may_be_cut_short: false, earlier_trials: 1 }
-  expect choose(plan, [], [a]) == Choice { plate: b, may_be_cut_short: false, earlier_trials: 0 }
+    == Choice { plate: a, kind: :full_trial, earlier_trials: 1 }
+  expect choose(plan, [], [a]) == Choice { plate: b, kind: :full_trial, earlier_trials: 0 }
   expect choose(plan, [failed(other)], [])?.plate == other
   expect choose(plan, [samples.set_aside(a)], [])?.plate == a
 }
@@ -68,7 +67,7 @@ test "the search's own choices may include a plate that has lost its place, and 
     plan = Plan { ..small_plan(), zones, seed }
     own = choose(plan, history, []) else panic("two plates are open")
     expect choose(Plan { ..plan, first_plates: [[200]] }, history, [])
-      == Choice { ..own, may_be_cut_short: own.plate != [200] }
+      == Choice { ..own, kind: if own.plate == [200] { :full_trial } else { :cuttable_trial } }
     chosen.add(own.plate)
   }
 
@@ -92,7 +91,7 @@ test "a check is of the best finished plate that's allowed, on her steps and not
   unusable = crash + [finished(a, 1), finished([150, 300], 2), finished([201, 250], 3)]
   expect choose_check(small_plan(), unusable) is none
   expect choose_check(small_plan(), unusable + [finished([200, 250], 9), finished([300, 400], -8)])
-    == Choice { plate: [300, 400], may_be_cut_short: false, earlier_trials: 7, is_check: true }
+    == Choice { plate: [300, 400], kind: :check, earlier_trials: 7 }
 }
 
 test "every plate is tried once, and then there are no more" (seed: Int) {
@@ -100,7 +99,7 @@ test "every plate is tried once, and then there are no more" (seed: Int) {
   var history = List<Trial>(), full_runs = 0
   while choose(plan, history, []) is some(choice) {
     history.push(finished(choice.plate, choice.plate[0] - choice.plate[1]))
-    if not choice.may_be_cut_short { full_runs += 1 }
+    if choice.kind is :full_trial { full_runs += 1 }
   }
 
   expect history.size == 12 and Set.of(history.map(trial => trial.plate)).size == 12
@@ -223,7 +222,7 @@ fn toy_trial(plan: Plan, history: [Trial], choice: Choice) -> Trial {
     none => {}
   }
 
-  rule = if choice.may_be_cut_short { cutoff.learn(plan, history) } else { none }
+  rule = if choice.kind is :cuttable_trial { cutoff.learn(plan, history) } else { none }
   var seen = Estimates.new()
   for estimate in toy.estimates(plate) {
     seen.add(pitches(estimate))

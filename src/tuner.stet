@@ -173,7 +173,7 @@ fn Tuner.start_trials(edit self) {
 
   // No listed plate can be cut short, and no plate that has finished is run as a trial again.
   claim before Runs.start(_, plan, choice) {
-    not (plan.first_plates.has(choice.plate) and choice.may_be_cut_short)
+    not (plan.first_plates.has(choice.plate) and choice.kind is :cuttable_trial)
       and not search.has_finished(old @history, choice.plate)
   }
 
@@ -191,8 +191,7 @@ fn Tuner.start_check(edit self, check: Choice) {
       and plan.allows(choice.plate)
       and plan.is_on_steps(choice.plate)
       and not trials.is_forbidden(plan, old @history, choice.plate)
-      and choice.is_check
-      and not choice.may_be_cut_short
+      and choice.kind is :check
   }
 
   @runs.start(@plan, check)
@@ -218,11 +217,11 @@ fn Tuner.watch(edit self) -> Bool {
 
   // What's recorded is the run that has just ended, and a check is never taken for a trial.
   claim before Tuner.record(_, trial) {
-    not trial.choice.is_check and any Runs.next_ended(_, _) returned ended { ended == trial }
+    trial.choice.kind is not :check and any Runs.next_ended(_, _) returned ended { ended == trial }
   }
 
   claim before Tuner.record_check(_, check) {
-    check.choice.is_check and any Runs.next_ended(_, _) returned ended { ended == check }
+    check.choice.kind is :check and any Runs.next_ended(_, _) returned ended { ended == check }
   }
 
   // No trial is judged while one that has ended is waiting to be recorded.
@@ -239,7 +238,7 @@ fn Tuner.watch(edit self) -> Bool {
       // count.
       if ended.outcome is :failed(_) { _ = tasks.sleep(heard_at + signal_lag - Clock.monotonic()) }
       if is_interrupted() { return false }
-      if ended.choice.is_check { @record_check(ended) } else { @record(ended) }
+      if ended.choice.kind is :check { @record_check(ended) } else { @record(ended) }
       has_one_ended = true
     }
 
