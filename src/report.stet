@@ -82,8 +82,7 @@ pub fn unfit_entries(plan: Plan, history: [Trial]) -> List<Text> {
 pub fn forbidden_entries(plan: Plan, history: [Trial]) -> List<Text> {
   crashes = trials.crashes(history)
   passed_over(plan, history, plate => {
-    if not crashes.any(crash => trials.is_near(plate, crash, plan.crash_radius)) { return none }
-    "near a crash"
+    if trials.is_near_a_crash(plan, crashes, plate) { "near a crash" } else { none }
   })
 }
 

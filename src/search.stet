@@ -200,10 +200,7 @@ pub fn choose_check(plan: Plan, history: [Trial]) -> Choice? {
   }
 
   crashes = trials.crashes(history)
-  usable = history.filter(trial => {
-    not crashes.any(crash => trials.is_near(trial.plate, crash, plan.crash_radius))
-  })
-
+  usable = history.filter(trial => not trials.is_near_a_crash(plan, crashes, trial.plate))
   plate = usable[(try trials.best(plan, usable)).index].plate
   Choice { plate, kind: :check, earlier_trials: history.size }
 }

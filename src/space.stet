@@ -44,7 +44,7 @@ pub fn Space.is_open(self, plan: Plan, plate: Plate) -> Bool {
   plan.allows(plate)
     and plan.is_on_steps(plate)
     and not @taken.has(plate)
-    and not @crashes.any(crash => trials.is_near(plate, crash, plan.crash_radius))
+    and not trials.is_near_a_crash(plan, @crashes, plate)
 }
 
 // The plates within `radius` of `center` in every zone.

@@ -220,6 +220,11 @@ pub spec fn is_forbidden(plan: Plan, trials: [Trial], plate: Plate) -> Bool {
   }
 }
 
+// `known` is what `crashes` returned, which is slow to work out for each plate.
+pub fn is_near_a_crash(plan: Plan, known: [Plate], plate: Plate) -> Bool {
+  known.any(crash => is_near(plate, crash, plan.crash_radius))
+}
+
 // Whether the plates are within `radius` of each other in every zone.
 pub fn is_near(plate: [Thickness], other: [Thickness], radius: Length) -> Bool {
   claim result
