@@ -95,3 +95,38 @@ test "in a file from before doubt was recorded, the trouble since the last finis
   listed = outcomes.map(outcome => `{"plate":[250,300],"outcome":` + outcome + "}").join(",")
   expect decode("{head}[{listed}]}", small_plan()).map(trial => trial.is_in_doubt) == doubts
 }
+
+// It has each kind of outcome, fault and trouble. The real file has no line breaks.
+const current_file = """
+  \{"stet_version":2,"simulator":["sim","--fine"],"zones":["edge","center"],"tones":["low","high"],
+  "trials":[
+  \{"plate":[250,300],"outcome":\{"finished":\{"tones":[1,2],"wander":[3,0]}},"is_in_doubt":false},
+  \{"plate":[250,300],"outcome":\{"failed":\{"fault":\{"exit_code":1},"last_line":"no license"}},
+  "is_in_doubt":false},
+  \{"plate":[250,300],"outcome":\{"failed":\{"fault":"no_final_tones","last_line":""}},
+  "is_in_doubt":true},
+  \{"plate":[250,300],"outcome":\{"stopped":\{"hopeless":\{"tones":[1,2],"stage":9,"movement":4}}},
+  "is_in_doubt":false},
+  \{"plate":[250,300],"outcome":\{"stopped":\{"too_slow":1.5}},"is_in_doubt":true},
+  \{"plate":[250,300],"outcome":\{"stopped":\{"too_large":1024}},"is_in_doubt":true},
+  \{"plate":[250,300],"outcome":\{"set_aside":\{"failed":\{"fault":\{"signal":6},"last_line":""}}},
+  "is_in_doubt":false},
+  \{"plate":[250,300],"outcome":\{"set_aside":\{"too_slow":10}},"is_in_doubt":false},
+  \{"plate":[250,300],"outcome":\{"set_aside":\{"too_large":1024}},"is_in_doubt":false}]}
+  """
+
+test "each kind of outcome is saved in the very words that it was read from" {
+  source = current_file.replace("\n", "")
+  out = Folder.open_or_create("out")
+  save(out, small_plan(), decode(source, small_plan()))
+  expect io.read_text("out/trials.json") == source
+}
+
+test "a file is refused if it has a trial stopped for failing, or set aside as hopeless" {
+  (sound, damaged) = each(
+    (`"set_aside":{"failed"`, `"stopped":{"failed"`),
+    (`"stopped":{"hopeless"`, `"set_aside":{"hopeless"`),
+  )
+
+  expect decode(current_file.replace(sound, damaged), small_plan()) fails Unusable { .. }
+}
