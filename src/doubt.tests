@@ -19,7 +19,7 @@ fn doubts(ended: [(Trial, Size)]) -> List<Bool> {
 }
 
 test "a trial that fails or breaks a limit is in doubt until a later one finishes" {
-  trouble = each(failed(a), stopped(a, :too_slow(1s)), stopped(a, :too_large(1)))
+  trouble = each(failed(a), stopped(a, :over_limit(:time(1s))), stopped(a, :over_limit(:memory(1))))
   expect doubts([(trouble, 0), (trouble, 1)]) == [true, true]
   expect doubts([(trouble, 0), (finished(a, 9), 1), (trouble, 2)]) == [false, false, true]
 }
@@ -34,9 +34,10 @@ test "a trial that's cut short isn't in doubt, and clears none" {
 }
 
 test "only the trials in doubt are set aside, and they keep their places and their trouble" {
-  history = history_of([(failed(a), 0), (finished(a, 9), 1), (stopped(a, :too_slow(1s)), 2)])
+  history =
+    history_of([(failed(a), 0), (finished(a, 9), 1), (stopped(a, :over_limit(:time(1s))), 2)])
   expect set_aside(history)
-    == [failed(a), finished(a, 9), Trial { plate: a, outcome: :set_aside(:too_slow(1s)) }]
+    == [failed(a), finished(a, 9), Trial { plate: a, outcome: :set_aside(:over_limit(:time(1s))) }]
 }
 
 test "a trial that's set aside is no half of a crash, and uses up no trial" {

@@ -51,7 +51,7 @@ fn landmarks(plan: Plan, history: [Trial], room: Space) -> List<Landmark> {
       :stopped(:hopeless(forecast)) => {
         known.push(Landmark { plate, tones: forecast.tones, weight: weight_of_a_forecast })
       }
-      :stopped(stop) => if stop.breaks_a_limit(plan) {
+      :stopped(:over_limit(limit)) => if limit.still_holds(plan) {
         known.push(Landmark { plate, tones: none, weight: 0.0 })
       }
       :failed(_) | :set_aside(_) => {}

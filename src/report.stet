@@ -26,8 +26,8 @@ fn failure_text(failure: Failure) -> Text {
 pub fn trouble_text(trouble: Trouble) -> Text {
   match trouble {
     :failed(failure) => "failed ({failure_text(failure)})"
-    :too_slow(_) => "killed at the time limit"
-    :too_large(_) => "killed at the memory limit"
+    :over_limit(:time(_)) => "killed at the time limit"
+    :over_limit(:memory(_)) => "killed at the memory limit"
   }
 }
 
@@ -46,8 +46,7 @@ pub fn latest_trial(plan: Plan, history: [Trial]) -> Text {
     :stopped(:hopeless(forecast)) => {
       "cut short, heading for {cents_text(plan.miss(forecast.tones))} cents off"
     }
-    :stopped(:too_slow(limit)) => trouble_text(:too_slow(limit))
-    :stopped(:too_large(limit)) => trouble_text(:too_large(limit))
+    :stopped(:over_limit(limit)) => trouble_text(:over_limit(limit))
     :set_aside(trouble) => trouble_text(trouble)
   }
 
@@ -165,7 +164,7 @@ fn tone_table(plan: Plan, tones: [Pitch]) -> Text {
 fn tally(history: [Trial]) -> Text {
   finished = history.count(trial => trial.outcome is :finished(_))
   cut = history.count(trial => trial.outcome is :stopped(:hopeless(_)))
-  killed = history.count(trial => trial.outcome is :stopped(:too_slow(_) | :too_large(_)))
+  killed = history.count(trial => trial.outcome is :stopped(:over_limit(_)))
   failed = history.count(trial => trial.outcome is :failed(_))
   set_aside = trials.count_set_aside(history)
   "Trials: {finished} finished, {cut} cut short, {killed} killed at a limit, {failed} failed.\n"

@@ -8,7 +8,7 @@ test "the map is of the best finished trial" {
     finished(a, 9),
     finished([205, 395], -4),
     failed([300, 250]),
-    stopped(a, :too_slow(1s)),
+    stopped(a, :over_limit(:time(1s))),
   ]
   expect thickness_map(small_plan(), history) == """
     Thickness map, from trial 2. Every tone is within the tolerance of 5.0 cents.
@@ -54,8 +54,8 @@ test "each way that a trial can end has its line" {
   expect ending([failed(a), failed(a)]) == "crashed again, so nearby plates are forbidden (SIGSEGV)"
   expect ending([failed(a), failed(a), samples.set_aside(a)]) == "failed (SIGSEGV)"
   expect ending([stopped(a, :hopeless(forecast))]) == "cut short, heading for 90.0 cents off"
-  expect ending([stopped(a, :too_slow(1s))]) == "killed at the time limit"
-  expect ending([stopped(a, :too_large(1))]) == "killed at the memory limit"
+  expect ending([stopped(a, :over_limit(:time(1s)))]) == "killed at the time limit"
+  expect ending([stopped(a, :over_limit(:memory(1)))]) == "killed at the memory limit"
 }
 
 test "the verdict changes at the tolerance, on either side of a target" {

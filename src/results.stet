@@ -43,7 +43,7 @@ fn fits(trial: Trial, plan: Plan) -> Bool {
   trial.plate.size == plan.zones.size and match trial.outcome {
     :finished(finish) => finish.tones.size == plan.targets.size
     :stopped(:hopeless(forecast)) => forecast.tones.size == plan.targets.size
-    :failed(_) | :stopped(:too_slow(_) | :too_large(_)) | :set_aside(_) => true
+    :failed(_) | :stopped(:over_limit(_)) | :set_aside(_) => true
   }
 }
 

@@ -12,8 +12,8 @@ fn one_of_each() -> List<Trial> {
     failed(plate),
     Trial { ..failed(plate), is_in_doubt: true },
     stopped(plate, :hopeless(Forecast { tones: tones_off_by(90), stage: 4, movement: 9 })),
-    stopped(plate, :too_slow(1500ms)),
-    stopped(plate, :too_large(1 << 30)),
+    stopped(plate, :over_limit(:time(1500ms))),
+    stopped(plate, :over_limit(:memory(1 << 30))),
     samples.set_aside(plate),
   ]
 }

@@ -215,7 +215,7 @@ fn Run.into_ended(take self, plan: Plan, status: exec.ExitStatus) -> Ended {
   said.close()
   stop: Stop? = match @state {
     :stopped(reason) => reason
-    _ if status is :timed_out => :too_slow(plan.time_limit)
+    _ if status is :timed_out => :over_limit(:time(plan.time_limit))
     else => none
   }
 
@@ -346,7 +346,7 @@ fn Runs.enforce_memory_limit(edit self, limit: Int) {
     child = @processes.child(plate) else continue
     if not run.state.is_ending()
         and memory.is_over_limit(table, Exec.pid(child), Process.pid(), limit) {
-      run.note_stop(:too_large(limit))
+      run.note_stop(:over_limit(:memory(limit)))
       @processes.stop(plate)
     }
   }

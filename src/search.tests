@@ -13,7 +13,7 @@ test "a failure is retried next, in full, and by one trial only" {
   expect choose(plan, [failed(a)], []) == Choice { plate: a, kind: :full_trial, earlier_trials: 1 }
   expect choose(plan, [failed(a)], [a])?.plate != a
   expect choose(plan, [failed(a), failed(a)], [])?.plate != a
-  expect choose(plan, [failed(a), stopped(a, :too_slow(1h))], [])?.plate != a
+  expect choose(plan, [failed(a), stopped(a, :over_limit(:time(1h)))], [])?.plate != a
 }
 
 test "a failure isn't retried once a change to the plan has put it off the steps" {
@@ -50,7 +50,7 @@ test "two trials set aside cost an entry its place, until a later trial than bot
     ([aside, aside], b),
     ([finish, aside, aside], b),
     ([aside, finish, aside], b),
-    ([aside, aside, stopped([300, 250], :too_slow(1h))], b),
+    ([aside, aside, stopped([300, 250], :over_limit(:time(1h)))], b),
     ([aside, aside, finish], a),
     ([aside, aside, finish, samples.set_aside(b)], a),
     ([aside, aside, finish, aside], b),
@@ -76,7 +76,7 @@ test "the search's own choices may include a plate that has lost its place, and 
 
 test "an entry is passed over if it has any trial that stands, even one whose reason has lapsed" {
   forecast = trials.Forecast { tones: samples.tones_off_by(90), stage: 2, movement: 0 }
-  trial = each(finished(a, 9), stopped(a, :too_slow(1s)), stopped(a, :hopeless(forecast)))
+  trial = each(finished(a, 9), stopped(a, :over_limit(:time(1s))), stopped(a, :hopeless(forecast)))
   expect choose(listing([a, b]), [samples.set_aside(a), trial], [])?.plate == b
 }
 
@@ -125,7 +125,7 @@ fn finds(plan: Plan, earlier: [Trial], wanted: Int, tries: Int) -> Bool {
 }
 
 test "once the time limit is raised, the search goes where trials were too slow" {
-  earlier = [finished([250], -100), finished([290], -60), stopped([310], :too_slow(1m))]
+  earlier = [finished([250], -100), finished([290], -60), stopped([310], :over_limit(:time(1m)))]
   expect finds(one_zone_plan(seed: 1), earlier, wanted: 350, tries: 10)
 }
 
@@ -134,7 +134,7 @@ test "one trial that stalled doesn't keep the search from all the plates beyond 
   earlier = [
     finished([250], -100),
     finished([290], -60),
-    stopped([310], :too_slow(plan.time_limit)),
+    stopped([310], :over_limit(:time(plan.time_limit))),
   ]
   expect finds(plan, earlier, wanted: 350, tries: 30)
 }
@@ -155,8 +155,8 @@ test "a kill at a limit that has since been raised has no say in the choice" (
     ended: List<Trial> = match past {
       :finished => [finished(plate, plate[0] - 350)]
       :crashed => [failed(plate), failed(plate)]
-      :too_slow => [stopped(plate, :too_slow(plan.time_limit - 1ms))]
-      :too_large => [stopped(plate, :too_large(plan.memory_limit - 1))]
+      :too_slow => [stopped(plate, :over_limit(:time(plan.time_limit - 1ms)))]
+      :too_large => [stopped(plate, :over_limit(:memory(plan.memory_limit - 1)))]
     }
 
     history.extend(ended)
@@ -201,8 +201,8 @@ test "whatever became of one plate, any other that isn't forbidden is soon found
   earlier: List<Trial> = match past {
     :finished => [finished(plate, tried - wanted)]
     :crashed => [failed(plate), failed(plate)]
-    :too_slow => [stopped(plate, :too_slow(plan.time_limit))]
-    :too_large => [stopped(plate, :too_large(plan.memory_limit))]
+    :too_slow => [stopped(plate, :over_limit(:time(plan.time_limit)))]
+    :too_large => [stopped(plate, :over_limit(:memory(plan.memory_limit)))]
   }
 
   expect finds(plan, earlier, wanted, tries: 100)
@@ -217,8 +217,8 @@ fn toy_trial(plan: Plan, history: [Trial], choice: Choice) -> Trial {
   plate = choice.plate
   match toy.vice_of(plate) {
     some(:crashes) => return failed(plate)
-    some(:stalls) => return stopped(plate, :too_slow(plan.time_limit))
-    some(:hoards_memory) => return stopped(plate, :too_large(plan.memory_limit))
+    some(:stalls) => return stopped(plate, :over_limit(:time(plan.time_limit)))
+    some(:hoards_memory) => return stopped(plate, :over_limit(:memory(plan.memory_limit)))
     none => {}
   }
 

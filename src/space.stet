@@ -14,7 +14,7 @@ fn is_settled(trial: Trial, plan: Plan, rule: Cutoff?) -> Bool {
     :finished(_) => true
     :failed(_) | :set_aside(_) => false
     :stopped(:hopeless(forecast)) => rule is some(known) and known.is_hopeless(plan, forecast)
-    :stopped(stop) => stop.breaks_a_limit(plan)
+    :stopped(:over_limit(limit)) => limit.still_holds(plan)
   }
 }
 

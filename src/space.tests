@@ -15,7 +15,11 @@ test "a repeatable crash closes the plates around it" {
 }
 
 test "a trial that was killed, or that succeeded on retry, closes only its own plate" {
-  last = each(finished(a, 0), stopped(a, :too_slow(1h)), stopped(a, :too_large(2 << 30)))
+  last = each(
+    finished(a, 0),
+    stopped(a, :over_limit(:time(1h))),
+    stopped(a, :over_limit(:memory(2 << 30))),
+  )
   expect not is_open(small_plan(), [failed(a), last], a)
   expect is_open(small_plan(), [failed(a), last], [255, 300])
 }
@@ -23,7 +27,7 @@ test "a trial that was killed, or that succeeded on retry, closes only its own p
 test "a plate opens again when the limit that stopped it is raised" {
   expect is_open(
     small_plan(),
-    [stopped(a, each(trials.Stop.too_slow(59m), :too_large(1 << 30)))],
+    [stopped(a, each(trials.Stop.over_limit(:time(59m)), :over_limit(:memory(1 << 30))))],
     a,
   )
 }

@@ -23,28 +23,28 @@ pub data Finish { tones: List<Pitch>, wander: List<Interval> }
 pub data Failure { fault: Fault, last_line: Text }
 pub type Fault = exit_code(Int) | signal(Int) | no_final_tones
 
-// The last two cases hold the limit that the trial broke.
-pub type Stop = hopeless(Forecast) | too_slow(time.Seconds) | too_large(Int)
+// A limit that a trial broke, as it was set at the time.
+pub type Limit = time(time.Seconds) | memory(Int)
 
-// Whether the trial broke a limit that she hasn't raised since.
-pub fn Stop.breaks_a_limit(self, plan: Plan) -> Bool {
+// Whether she hasn't raised it since.
+pub fn Limit.still_holds(self, plan: Plan) -> Bool {
   match self {
-    :hopeless(_) => false
-    :too_slow(limit) => limit >= plan.time_limit
-    :too_large(limit) => limit >= plan.memory_limit
+    :time(limit) => limit >= plan.time_limit
+    :memory(limit) => limit >= plan.memory_limit
   }
 }
 
+pub type Stop = hopeless(Forecast) | over_limit(Limit)
+
 // What an outage of the simulator could be to blame for.
-pub type Trouble = failed(Failure) | too_slow(time.Seconds) | too_large(Int)
+pub type Trouble = failed(Failure) | over_limit(Limit)
 
 pub fn Outcome.trouble(self) -> Trouble? {
-  claim (result is not none) == (self is :failed(_) | :stopped(:too_slow(_) | :too_large(_)))
+  claim (result is not none) == (self is :failed(_) | :stopped(:over_limit(_)))
 
   match self {
     :failed(failure) => :failed(failure)
-    :stopped(:too_slow(limit)) => :too_slow(limit)
-    :stopped(:too_large(limit)) => :too_large(limit)
+    :stopped(:over_limit(limit)) => :over_limit(limit)
     :finished(_) | :stopped(:hopeless(_)) | :set_aside(_) => none
   }
 }
@@ -237,4 +237,44 @@ pub fn is_near(plate: [Thickness], other: [Thickness], radius: Length) -> Bool {
   }
 
   true
+}
+
+// In trials.json each limit is a case of its own, and these two types keep it so.
+pub type SavedStop = hopeless(Forecast) | too_slow(time.Seconds) | too_large(Int)
+pub type SavedTrouble = failed(Failure) | too_slow(time.Seconds) | too_large(Int)
+
+pub Stop is StandIn {
+  fn stand_in(self) -> SavedStop {
+    match self {
+      :hopeless(forecast) => :hopeless(forecast)
+      :over_limit(:time(limit)) => :too_slow(limit)
+      :over_limit(:memory(limit)) => :too_large(limit)
+    }
+  }
+
+  fn from_stand_in(take saved: SavedStop) -> Stop? {
+    match saved {
+      :hopeless(forecast) => :hopeless(forecast)
+      :too_slow(limit) => :over_limit(:time(limit))
+      :too_large(limit) => :over_limit(:memory(limit))
+    }
+  }
+}
+
+pub Trouble is StandIn {
+  fn stand_in(self) -> SavedTrouble {
+    match self {
+      :failed(failure) => :failed(failure)
+      :over_limit(:time(limit)) => :too_slow(limit)
+      :over_limit(:memory(limit)) => :too_large(limit)
+    }
+  }
+
+  fn from_stand_in(take saved: SavedTrouble) -> Trouble? {
+    match saved {
+      :failed(failure) => :failed(failure)
+      :too_slow(limit) => :over_limit(:time(limit))
+      :too_large(limit) => :over_limit(:memory(limit))
+    }
+  }
 }

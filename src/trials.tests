@@ -18,7 +18,7 @@ test "a trial has finished only if it reported its tones and then exited with 0"
 test "a trial that the tuner killed was stopped, however it then ended" {
   status = each(exec.ExitStatus.killed(9), :exited(0), :exited(1), :canceled)
   finish = Finish { tones: [1, 2], wander: [] }
-  expect outcome_of(:too_slow(1m), status, finish, "") == :stopped(:too_slow(1m))
+  expect outcome_of(:over_limit(:time(1m)), status, finish, "") == :stopped(:over_limit(:time(1m)))
 }
 
 test "the best plate has finished, however good a stopped one looked" {
@@ -39,7 +39,11 @@ test "only a failure that repeats is a crash" {
   expect crashes([failed(a), failed(b), failed(a)]) == [a]
   expect crashes([failed(a), finished(a, 0)]).is_empty()
   expect crashes([failed(a), failed(a), finished(a, 0)]).is_empty()
-  expect crashes([failed(a), stopped(a, :too_slow(1m)), stopped(a, :too_large(1))]).is_empty()
+  expect crashes([
+    failed(a),
+    stopped(a, :over_limit(:time(1m))),
+    stopped(a, :over_limit(:memory(1))),
+  ]).is_empty()
 }
 
 test is_near {
