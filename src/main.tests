@@ -2,7 +2,9 @@
 import exec { Script, ScriptStep }
 import sim
 import server/scenarios { CommandResult, read_file, run_command, start_command, write_file }
+import ./plan { Millimeters }
 import ./pty { Pty, Ptys }
+import ./scenes/plans { PlanFile, Zone, entry, top, tops, write_plan }
 
 // The simulated machine can't open a terminal by itself.
 type Pipes {}
@@ -19,17 +21,6 @@ Pipes is Ptys {
 with Ptys = Pipes {}
 
 const tune_command = "tune plan.json out"
-
-// A plan with one zone, whose plates go from 2.00 mm in steps of 0.10, and one tone of 100 Hz.
-fn write_plan(max_mm: Str, settings: Str = `"jobs": 3`) {
-  zones = `"zones": [{"name": "top", "min_mm": 2, "max_mm": ` + max_mm + `}]`
-  write_file(
-    "plan.json",
-    `{"simulator": ["sim"], "tones": [{"name": "tap", "hz": 100}], "step_mm": 0.1, `
-      + `"time_limit_seconds": 10, `
-      + "{zones}, {settings}}",
-  )
-}
 
 fn with_tool(scene: fn()) {
   scenarios.run(main, autostart: false, files: [("/proc/uptime", "")], scene)
@@ -94,7 +85,7 @@ fn saved_outcomes(kind: Str) -> List<Int> {
 
 test "the search ends at the first plate that's on target, and leaves its map" with scenarios {
   with_tool(() => {
-    write_plan("2.2")
+    write_plan(PlanFile { zones: top(2, 2.2), jobs: 3 })
     Exec.register("sim", hanging())
     Exec.register("sim", steady(100), ["top=2.10"])
     result = run_command(tune_command)
@@ -111,7 +102,7 @@ test "the search ends at the first plate that's on target, and leaves its map" w
 
 test "no more trials run at once than jobs, or in all than max_trials" with scenarios {
   with_tool(() => {
-    write_plan("4", `"jobs": 3, "max_trials": 5`)
+    write_plan(PlanFile { zones: top(2, 4), jobs: 3, max_trials: 5 })
     Exec.register("sim", steady(110, estimates: 20))
     tuner = start_command(tune_command)
     scenarios.wait(1s)
@@ -122,7 +113,7 @@ test "no more trials run at once than jobs, or in all than max_trials" with scen
 
 test "a crash is retried once, and is never recommended" with scenarios {
   with_tool(() => {
-    write_plan("2.4", `"jobs": 1, "crash_radius_mm": 0.4`)
+    write_plan(PlanFile { zones: top(2, 2.4), jobs: 1, crash_radius_mm: 0.4 })
     Exec.register("sim", crashing())
     result = run_command(tune_command)
     expect result.exit_code == 1 and result.stdout.starts_with("No plate to recommend")
@@ -134,7 +125,7 @@ test "a crash is retried once, and is never recommended" with scenarios {
 test "a trial that succeeds on retry, or that's killed at the time limit, forbids nothing"
     with scenarios {
   with_tool(() => {
-    write_plan("2.4", `"jobs": 2, "crash_radius_mm": 0.4`)
+    write_plan(PlanFile { zones: top(2, 2.4), jobs: 2, crash_radius_mm: 0.4 })
     Exec.register("sim", hanging())
     Exec.register("sim", steady(103), ["top=2.20"])
     Exec.register_once("sim", crashing(), ["top=2.20"])
@@ -153,7 +144,7 @@ test "a trial that succeeds on retry, or that's killed at the time limit, forbid
 
 test "doubt is saved, and only a trial that started later clears it" with scenarios {
   with_tool(() => {
-    write_plan("2.2", `"jobs": 2`)
+    write_plan(PlanFile { zones: top(2, 2.2), jobs: 2 })
     Exec.register_once("sim", crashing())
     Exec.register_once("sim", steady(105, estimates: 10))
     Exec.register("sim", hanging())
@@ -169,7 +160,7 @@ test "doubt is saved, and only a trial that started later clears it" with scenar
 
 test "a simulator that prints in bold under tmux hasn't crashed" with scenarios {
   with_tool(() => {
-    write_plan("2")
+    write_plan(PlanFile { zones: top(2, 2), jobs: 3 })
     Exec.register("sim", Script { steps: [:stdout("\u{1b}[1mfinal\u{1b}[m\u{f} tap=100\r\n")] })
     expect run_command(tune_command).stderr
       == "trial 1  top=2.00  0.0 cents off, the best so far\nthe targets are met\n"
@@ -178,7 +169,7 @@ test "a simulator that prints in bold under tmux hasn't crashed" with scenarios 
 
 test "hopeless trials are cut short, apart from one in ten" with scenarios {
   with_tool(() => {
-    write_plan("4", `"jobs": 1, "max_trials": 15`)
+    write_plan(PlanFile { zones: top(2, 4), jobs: 1, max_trials: 15 })
     Exec.register("sim", steady(150, estimates: 50))
     for _ in 0..5 { Exec.register_once("sim", steady(102)) }
     result = run_command(tune_command)
@@ -190,7 +181,7 @@ test "hopeless trials are cut short, apart from one in ten" with scenarios {
 
 test "a simulator that prints no estimates is never cut short" with scenarios {
   with_tool(() => {
-    write_plan("4", `"jobs": 1, "max_trials": 8`)
+    write_plan(PlanFile { zones: top(2, 4), jobs: 1, max_trials: 8 })
     for _ in 0..5 { Exec.register_once("sim", steady(102)) }
     Exec.register("sim", Script {
       steps: [:stdout("tap=150\n"), :sleep(5s), :stdout("final tap=150\n")],
@@ -208,7 +199,7 @@ fn slow_starter(hertz: Int) -> Script {
 
 test "a slow starter that finishes during a search protects the ones after it" with scenarios {
   with_tool(() => {
-    write_plan("4", `"jobs": 1, "max_trials": 12`)
+    write_plan(PlanFile { zones: top(2, 4), jobs: 1, max_trials: 12 })
     for _ in 0..5 { Exec.register_once("sim", steady(102)) }
 
     // Five are cut short. The eleventh runs in full, and shows that the twelfth may yet win.
@@ -222,7 +213,7 @@ test "a slow starter that finishes during a search protects the ones after it" w
 
 test "a slow starter protects a trial that's already running" with scenarios {
   with_tool(() => {
-    write_plan("4", `"jobs": 2, "max_trials": 7`)
+    write_plan(PlanFile { zones: top(2, 4), jobs: 2, max_trials: 7 })
     for _ in 0..5 { Exec.register_once("sim", steady(102)) }
 
     // The sixth jumps before it could be judged, while the seventh is still meshing.
@@ -235,36 +226,24 @@ test "a slow starter protects a trial that's already running" with scenarios {
 
 test "a resumed search cuts trials short by what the earlier ones showed" with scenarios {
   with_tool(() => {
-    write_plan("4", `"jobs": 1, "max_trials": 5`)
+    write_plan(PlanFile { zones: top(2, 4), jobs: 1, max_trials: 5 })
     Exec.register("sim", steady(102))
     expect run_command(tune_command).stdout.contains("5 finished, 0 cut short")
 
-    write_plan("4", `"jobs": 1, "max_trials": 6`)
+    write_plan(PlanFile { zones: top(2, 4), jobs: 1, max_trials: 6 })
     Exec.register_once("sim", steady(150, estimates: 50))
     expect run_command(tune_command).stdout.contains("5 finished, 1 cut short")
   })
-}
-
-// The same plan, from one thickness to another in these steps.
-fn write_steps(min_mm: Str, max_mm: Str, step_mm: Str) {
-  write_plan(max_mm, `"jobs": 1`)
-  usual = read_file("plan.json") else panic("it was just written")
-  write_file(
-    "plan.json",
-    usual
-      .replace(`"min_mm": 2`, `"min_mm": ` + min_mm)
-      .replace(`"step_mm": 0.1`, `"step_mm": ` + step_mm),
-  )
 }
 
 test "a plate is recommended only while it's on her steps" with scenarios {
   with_tool(() => {
     Exec.register("sim", steady(98))
     Exec.register("sim", steady(100), ["top=3.07"])
-    write_steps("3.07", "3.07", "0.05")
+    write_plan(PlanFile { zones: top(3.07, 3.07), step_mm: 0.05, jobs: 1 })
     expect run_command(tune_command).exit_code == 0
 
-    write_steps("3", "3.2", "0.25")
+    write_plan(PlanFile { zones: top(3, 3.2), step_mm: 0.25, jobs: 1 })
     expect run_command("show plan.json out") == CommandResult {
       exit_code: 1,
       stdout: "No plate to recommend: no trial within the plan's thicknesses and on its steps has finished.\n\n"
@@ -276,7 +255,7 @@ test "a plate is recommended only while it's on her steps" with scenarios {
     expect coarse.stdout.starts_with("Thickness map, from trial 2. It MISSES")
     expect reports_in(coarse.stderr) == ["trial 2  top=3.00  35.0 cents off, the best so far"]
 
-    write_steps("3", "3.2", "0.01")
+    write_plan(PlanFile { zones: top(3, 3.2), step_mm: 0.01, jobs: 1 })
     fine = run_command("show plan.json out")
     expect fine.exit_code == 0 and fine.stdout.contains("top    3.07 mm  3.00 to 3.20")
     expect fine.stdout.contains("Trials: 2 finished")
@@ -285,11 +264,11 @@ test "a plate is recommended only while it's on her steps" with scenarios {
 
 test "map.txt is for today's plan, even if the tuner is killed before a trial ends" with scenarios {
   with_tool(() => {
-    write_steps("2.5", "2.5", "0.1")
+    write_plan(PlanFile { zones: top(2.5, 2.5), jobs: 1 })
     Exec.register_once("sim", steady(100))
     expect run_command(tune_command).stdout.contains("top    2.50 mm")
 
-    write_steps("2.8", "4", "0.1")
+    write_plan(PlanFile { zones: top(2.8, 4), jobs: 1 })
     Exec.register("sim", hanging())
     tuner = start_command(tune_command)
     scenarios.wait(1s)
@@ -300,7 +279,7 @@ test "map.txt is for today's plan, even if the tuner is killed before a trial en
 
 test "an interrupted search keeps what had ended, and goes on from there" with scenarios {
   with_tool(() => {
-    write_plan("2.2")
+    write_plan(PlanFile { zones: top(2, 2.2), jobs: 3 })
     Exec.register("sim", steady(110, estimates: 50))
     Exec.register("sim", steady(105), ["top=2.00"])
     first = start_command(tune_command)
@@ -332,7 +311,7 @@ test "however it's paused, a trial gets all of its time and no more" (pauses: Pa
   // It measures the limit to a few milliseconds, so tasks mustn't be resumed late.
   sim.set_max_delay(0ms)
   with_tool(() => {
-    write_plan("2.1")
+    write_plan(PlanFile { zones: top(2, 2.1), jobs: 3 })
     Exec.register("sim", hanging())
     tuner = start_command(tune_command)
     while Exec.calls.size < 2 { scenarios.wait(1ms) }
@@ -381,9 +360,14 @@ test "whatever a trial prints during a hold, it's judged on all of that" (
 
   with_tool(() => {
     // One that ends during the hold does so within its limit, though the hold may outlast that.
-    limit = if turn is :finishes | :falls_over { "10" } else { "60" }
-    settings = `"jobs": 2, "max_trials": 7, "check_after": 0, "time_limit_seconds": ` + limit
-    write_list(["top"], tops("2.5 2.6 2.7 2.8 2.9 3"), settings)
+    write_plan(PlanFile {
+      ..listing,
+      time_limit_seconds: if turn is :finishes | :falls_over { 10s } else { 60s },
+      jobs: 2,
+      max_trials: 7,
+      check_after: 0,
+      first_plates: tops([2.5, 2.6, 2.7, 2.8, 2.9, 3]),
+    })
 
     // 150 Hz is hopeless once the sixth has finished, which is during the hold.
     for _ in 0..5 { Exec.register_once("sim", steady(160, estimates: 1)) }
@@ -410,7 +394,7 @@ test "whatever a trial prints during a hold, it's judged on all of that" (
 
 test "a signal that also kills the simulators counts against no plate" with scenarios {
   with_tool(() => {
-    write_plan("2.2")
+    write_plan(PlanFile { zones: top(2, 2.2), jobs: 3 })
     Exec.register("sim", Script { steps: [:sleep(1s)], code: 143 })
     tuner = start_command(tune_command)
 
@@ -426,7 +410,7 @@ test "a signal that also kills the simulators counts against no plate" with scen
 
 test "a trial that couldn't be saved isn't on the map of an interrupted search" with scenarios {
   with_tool(() => {
-    write_plan("2")
+    write_plan(PlanFile { zones: top(2, 2), jobs: 3 })
     Exec.register("sim", steady(100))
     tuner = start_command(tune_command)
     scenarios.wait(200ms)
@@ -442,7 +426,7 @@ test "a trial that couldn't be saved isn't on the map of an interrupted search" 
 
 test "whatever fails, no reported trial is lost, and the search can be completed" with scenarios {
   with_tool(() => {
-    write_plan("2.2", `"jobs": 2, "crash_radius_mm": 0, "check_after": 0`)
+    write_plan(PlanFile { zones: top(2, 2.2), jobs: 2, crash_radius_mm: 0, check_after: 0 })
     Exec.register("sim", steady(110, estimates: 1))
     Exec.register("sim", steady(105, estimates: 2), ["top=2.10"])
     first = simulate(() => run_command(tune_command))
@@ -468,11 +452,11 @@ test "whatever fails, no reported trial is lost, and the search can be completed
 test "whatever fails, map.txt is whole, is for today's plan, and has each reported trial"
     with scenarios {
   with_tool(() => {
-    write_steps("2.5", "2.5", "0.1")
+    write_plan(PlanFile { zones: top(2.5, 2.5), jobs: 1 })
     Exec.register("sim", steady(105, estimates: 1))
     earlier_map = run_command(tune_command).stdout
 
-    write_steps("2.8", "2.9", "0.1")
+    write_plan(PlanFile { zones: top(2.8, 2.9), jobs: 1 })
     reported = reports_in(simulate(() => run_command(tune_command)).stderr).size
     scenarios.power_loss()
     map = read_file("out/map.txt") else panic("there's always a map")
@@ -483,7 +467,7 @@ test "whatever fails, map.txt is whole, is for today's plan, and has each report
 
 test "map.txt is what `show` prints throughout a search, even in a new folder" with scenarios {
   with_tool(() => {
-    write_plan("2.2", `"jobs": 1`)
+    write_plan(PlanFile { zones: top(2, 2.2), jobs: 1 })
     Exec.register_once("sim", crashing())
     Exec.register("sim", steady(105))
     _ = start_command(tune_command)
@@ -496,7 +480,7 @@ test "map.txt is what `show` prints throughout a search, even in a new folder" w
 
 test "a full disk ends the search with an error, and the trial isn't reported" with scenarios {
   with_tool(() => {
-    write_plan("2.1")
+    write_plan(PlanFile { zones: top(2, 2.1), jobs: 3 })
     Exec.register("sim", steady(105), ["top=2.00"])
     Exec.register("sim", steady(100, estimates: 20), ["top=2.10"])
     tuner = start_command(tune_command)
@@ -514,14 +498,14 @@ const moved = "platetune: the folder was moved or deleted\n"
 
 test "an old tuner leaves a new search under the same name alone" with scenarios {
   with_tool(() => {
-    write_plan("4", `"jobs": 1, "max_trials": 1`)
+    write_plan(PlanFile { zones: top(2, 4), jobs: 1, max_trials: 1 })
     Exec.register_once("sim", steady(120, estimates: 30))
     Exec.register("sim", steady(100))
     first = start_command(tune_command)
     scenarios.wait(1s)
     scenarios.main_host().run_function(() => io.rename("out", "old") catch e { panic("{e}") })
 
-    write_plan("2")
+    write_plan(PlanFile { zones: top(2, 2), jobs: 3 })
     map = run_command(tune_command).stdout
     exit_code = first.wait_for_exit(5s)
     expect run_command("show plan.json out") == CommandResult { stdout: map }
@@ -563,7 +547,7 @@ test "whenever and however its folder loses its name, the tuner stops and touche
 ) with scenarios {
   set_time_limit(120s)
   with_tool(() => {
-    write_plan("4", `"jobs": 1, "check_after": 1, "recheck_seconds": 0.1`)
+    write_plan(PlanFile { zones: top(2, 4), jobs: 1, check_after: 1, recheck_seconds: 100ms })
     write_old_folder([])
     for _ in 0..2 { Exec.register_once("sim", unlicensed()) }
     Exec.register("sim", steady(105, estimates: 1))
@@ -589,7 +573,7 @@ test "whenever and however its folder loses its name, the tuner stops and touche
 test "a tuner that has lost its folder exits with 2, at whatever moment it's interrupted"
     with scenarios {
   with_tool(() => {
-    write_plan("2.1")
+    write_plan(PlanFile { zones: top(2, 2.1), jobs: 3 })
     Exec.register("sim", steady(105), ["top=2.00"])
     Exec.register("sim", hanging(), ["top=2.10"])
 
@@ -610,7 +594,7 @@ test "a tuner that has lost its folder exits with 2, at whatever moment it's int
 
 test "a simulator that can't be started is no crash" with scenarios {
   with_tool(() => {
-    write_plan("2.2")
+    write_plan(PlanFile { zones: top(2, 2.2), jobs: 3 })
     Exec.only_scripts = true
     expect run_command(tune_command) == CommandResult {
       exit_code: 2,
@@ -623,7 +607,7 @@ test "a simulator that can't be started is no crash" with scenarios {
 
 test "running out of terminals is no crash" with scenarios {
   with_tool(() => {
-    write_plan("2.2")
+    write_plan(PlanFile { zones: top(2, 2.2), jobs: 3 })
     Ptys.open.answer_next(:failed(:denied))
     result = run_command(tune_command)
     expect result.exit_code == 2
@@ -634,19 +618,19 @@ test "running out of terminals is no crash" with scenarios {
 
 test "a plan or a folder that's refused leaves map.txt alone" with scenarios {
   with_tool(() => {
-    write_plan("2")
+    write_plan(PlanFile { zones: top(2, 2), jobs: 3 })
     Exec.register("sim", steady(100))
     map = run_command(tune_command).stdout
 
-    write_steps("3", "4", "0.1")
-    usual = read_file("plan.json") else panic("it was just written")
-    (file, contents) = each(
-      ("plan.json", usual.replace(`"max_mm": 4`, `"max_mm": 1`)),
-      ("plan.json", usual.replace(`"sim"`, `"another"`)),
-      ("out/trials.json", "oops"),
+    changed = PlanFile { zones: top(3, 4), jobs: 1 }
+    (plan_file, is_damaged) = each(
+      (PlanFile { ..changed, zones: top(3, 1) }, false),
+      (PlanFile { ..changed, simulator: ["another"] }, false),
+      (changed, true),
     )
 
-    write_file(file, contents)
+    write_plan(plan_file)
+    if is_damaged { write_file("out/trials.json", "oops") }
     expect run_command(tune_command).exit_code == 2 and read_file("out/map.txt") == map
   })
 }
@@ -654,13 +638,13 @@ test "a plan or a folder that's refused leaves map.txt alone" with scenarios {
 test "a bad plan or damaged results stop it before anything runs" with scenarios {
   with_tool(() => {
     expect run_command(tune_command).exit_code == 2
-    write_plan("1.9")
+    write_plan(PlanFile { zones: top(2, 1.9), jobs: 3 })
     expect run_command(tune_command) == CommandResult {
       exit_code: 2,
       stderr: "platetune: the plan has a mistake: zone top: min_mm is above max_mm\n",
     }
 
-    write_plan("2.2")
+    write_plan(PlanFile { zones: top(2, 2.2), jobs: 3 })
     expect run_command("show plan.json out").exit_code == 2
     write_file("out/trials.json", "oops")
     expect run_command(tune_command).stderr.contains("it's damaged")
@@ -682,7 +666,7 @@ const saved_sample = """
 
 test "a search goes on from a file that an earlier version saved" with scenarios {
   with_tool(() => {
-    write_plan("2.5")
+    write_plan(PlanFile { zones: top(2, 2.5), jobs: 3 })
     write_file("out/trials.json", saved_sample)
     expect run_command("show plan.json out").stdout.ends_with(
       "1 finished, 1 cut short, 2 killed at a limit, 3 failed.\nRepeatable crashes: 1.\n"
@@ -711,7 +695,7 @@ fn write_old_folder(failures: [Int]) {
 
 test "a search that an outage ruined recovers when it's resumed, but not by `show`" with scenarios {
   with_tool(() => {
-    write_plan("2.1", `"jobs": 1, "check_after": 2, "max_trials": 3`)
+    write_plan(PlanFile { zones: top(2, 2.1), jobs: 1, check_after: 2, max_trials: 3 })
     write_old_folder([210, 210])
     saved = read_file("out/trials.json")
     expect run_command("show plan.json out").stdout.ends_with("2 failed.\nRepeatable crashes: 1.\n")
@@ -736,7 +720,7 @@ test "a search that an outage ruined recovers when it's resumed, but not by `sho
 
 test "resuming sets nothing aside with too little doubt, or with check_after at 0" with scenarios {
   with_tool(() => {
-    write_plan("2.1", `"jobs": 1, "check_after": ` + each("0", "3"))
+    write_plan(PlanFile { zones: top(2, 2.1), jobs: 1, check_after: each(0, 3) })
     write_old_folder([210, 210])
     Exec.register("sim", steady(98))
     expect run_command(tune_command).stdout.ends_with("2 failed.\nRepeatable crashes: 1.\n")
@@ -761,7 +745,13 @@ fn events_in(stderr: Str) -> List<Text> {
 
 test "a crash stands if the last check passes, whose tones count for nothing" with scenarios {
   with_tool(() => {
-    write_plan("2.1", `"jobs": 1, "crash_radius_mm": 0, "max_trials": ` + each("3", "200"))
+    write_plan(PlanFile {
+      zones: top(2, 2.1),
+      jobs: 1,
+      crash_radius_mm: 0,
+      max_trials: each(3, 200),
+    })
+
     write_old_folder([])
     Exec.register("sim", crashing(), ["top=2.10"])
     Exec.register("sim", steady(100), ["top=2.00"])
@@ -780,7 +770,13 @@ test "a crash stands if the last check passes, whose tones count for nothing" wi
 test "there's no last check with check_after at 0, or with the only finished plate forbidden"
     with scenarios {
   with_tool(() => {
-    write_plan("2.1", each(`"check_after": 0, "crash_radius_mm": 0`, `"crash_radius_mm": 0.1`))
+    write_plan(
+      each(
+        PlanFile { zones: top(2, 2.1), check_after: 0, crash_radius_mm: 0 },
+        PlanFile { zones: top(2, 2.1), crash_radius_mm: 0.1 },
+      )
+    )
+
     write_old_folder([])
     Exec.register("sim", crashing())
     result = run_command(tune_command)
@@ -791,7 +787,7 @@ test "there's no last check with check_after at 0, or with the only finished pla
 
 test "no trial starts during a check, which is made again if enough fail meanwhile" with scenarios {
   with_tool(() => {
-    write_plan("4", `"jobs": 3, "check_after": 1, "max_trials": 5`)
+    write_plan(PlanFile { zones: top(2, 4), jobs: 3, check_after: 1, max_trials: 5 })
     write_old_folder([])
     for script in [unlicensed(), unlicensed(after: 1s), steady(105, estimates: 15)] {
       Exec.register_once("sim", script)
@@ -816,7 +812,7 @@ test "no trial starts during a check, which is made again if enough fail meanwhi
 test "a check that doesn't pass sets aside the doubts, and the trouble that follows"
     with scenarios {
   with_tool(() => {
-    write_plan("4", `"jobs": 3, "check_after": 1, "max_rechecks": 0`)
+    write_plan(PlanFile { zones: top(2, 4), jobs: 3, check_after: 1, max_rechecks: 0 })
     write_old_folder([])
     for script in [unlicensed(), steady(105, estimates: 15), hanging(), unlicensed()] {
       Exec.register_once("sim", script)
@@ -845,7 +841,14 @@ test "a check that doesn't pass sets aside the doubts, and the trouble that foll
 
 test "the search rides out an outage, which uses up no trials" with scenarios {
   with_tool(() => {
-    write_plan("2.1", `"jobs": 1, "crash_radius_mm": 0, "check_after": 2, "max_trials": 3`)
+    write_plan(PlanFile {
+      zones: top(2, 2.1),
+      jobs: 1,
+      crash_radius_mm: 0,
+      check_after: 2,
+      max_trials: 3,
+    })
+
     write_old_folder([])
     for _ in 0..4 { Exec.register_once("sim", unlicensed()) }
     Exec.register("sim", steady(98), ["top=2.00"])
@@ -872,7 +875,7 @@ test "the search rides out an outage, which uses up no trials" with scenarios {
 
 test "a simulator that hangs for a while is ridden out too, even at the last check" with scenarios {
   with_tool(() => {
-    write_plan("2.1", `"jobs": 1`)
+    write_plan(PlanFile { zones: top(2, 2.1), jobs: 1 })
     write_old_folder([])
     for _ in 0..2 { Exec.register_once("sim", hanging()) }
     Exec.register("sim", steady(100))
@@ -890,7 +893,13 @@ test "a simulator that hangs for a while is ridden out too, even at the last che
 test "each recheck comes recheck_seconds after the last check, until none are left" with scenarios {
   sim.set_max_delay(0ms)
   with_tool(() => {
-    write_plan("2.1", `"crash_radius_mm": 0, "recheck_seconds": 2.03, "max_rechecks": 2`)
+    write_plan(PlanFile {
+      zones: top(2, 2.1),
+      crash_radius_mm: 0,
+      recheck_seconds: 2030ms,
+      max_rechecks: 2,
+    })
+
     write_old_folder([210, 210])
     Exec.register("sim", unlicensed())
     tuner = start_command(tune_command)
@@ -911,7 +920,7 @@ test "each recheck comes recheck_seconds after the last check, until none are le
 
 test "max_rechecks is for all of a run's outages together" with scenarios {
   with_tool(() => {
-    write_plan("2.1", `"check_after": 1, "max_rechecks": 1`)
+    write_plan(PlanFile { zones: top(2, 2.1), check_after: 1, max_rechecks: 1 })
     write_old_folder([])
     for script in [unlicensed(), unlicensed(), steady(98)] { Exec.register_once("sim", script) }
     Exec.register("sim", unlicensed())
@@ -925,7 +934,7 @@ test "max_rechecks is for all of a run's outages together" with scenarios {
 test "meeting the targets ends the search during a check, an outage or the last wait"
     with scenarios {
   with_tool(() => {
-    write_plan("4", `"check_after": 1, "max_rechecks": ` + each("0", "1"))
+    write_plan(PlanFile { zones: top(2, 4), check_after: 1, max_rechecks: each(0, 1) })
     write_old_folder([])
     for script in [unlicensed(), steady(100, estimates: 20), each(unlicensed(), hanging())] {
       Exec.register_once("sim", script)
@@ -938,7 +947,7 @@ test "meeting the targets ends the search during a check, an outage or the last 
 
 test "a signal ends the wait for a recheck, and what was set aside stays so" with scenarios {
   with_tool(() => {
-    write_plan("2.1", `"crash_radius_mm": 0`)
+    write_plan(PlanFile { zones: top(2, 2.1), crash_radius_mm: 0 })
     write_old_folder([210, 210])
     Exec.register("sim", unlicensed())
     tuner = start_command(tune_command)
@@ -946,7 +955,7 @@ test "a signal ends the wait for a recheck, and what was set aside stays so" wit
     tuner.signal(:int)
     expect tuner.wait_for_exit(1s) == 130 and tuner.stdout().ends_with("outages: 2.\n")
 
-    write_plan("2.1", `"check_after": 0`)
+    write_plan(PlanFile { zones: top(2, 2.1), check_after: 0 })
     Exec.register_once("sim", steady(100))
     expect run_command(tune_command).stdout.starts_with("Thickness map, from trial 4. Every")
   })
@@ -954,7 +963,13 @@ test "a signal ends the wait for a recheck, and what was set aside stays so" wit
 
 test "with nothing to check with, it sets the doubts aside and stops" with scenarios {
   with_tool(() => {
-    write_plan("4", `"jobs": 1, "crash_radius_mm": 0, "max_trials": ` + each("10", "200"))
+    write_plan(PlanFile {
+      zones: top(2, 4),
+      jobs: 1,
+      crash_radius_mm: 0,
+      max_trials: each(10, 200),
+    })
+
     Exec.register("sim", unlicensed())
     result = run_command(tune_command)
     expect result.exit_code == 2 and result.stdout.is_empty() and Exec.calls.size == 10
@@ -971,7 +986,7 @@ test "with nothing to check with, it sets the doubts aside and stops" with scena
 
 test "a running trial can supply the plate to check with" with scenarios {
   with_tool(() => {
-    write_plan("2.1", `"jobs": 2, "check_after": 1`)
+    write_plan(PlanFile { zones: top(2, 2.1), jobs: 2, check_after: 1 })
     Exec.register_once("sim", unlicensed(), ["top=2.10"])
     Exec.register("sim", steady(100), ["top=2.10"])
     Exec.register("sim", steady(98), ["top=2.00"])
@@ -987,7 +1002,7 @@ test "a running trial can supply the plate to check with" with scenarios {
 
 test "a check that blows up doesn't pass" with scenarios {
   with_tool(() => {
-    write_plan("2.1", `"max_trials": 2, "max_rechecks": 0`)
+    write_plan(PlanFile { zones: top(2, 2.1), max_trials: 2, max_rechecks: 0 })
     write_old_folder([210])
     Exec.register("sim", blowing_up())
     expect run_command(tune_command).stderr
@@ -997,7 +1012,7 @@ test "a check that blows up doesn't pass" with scenarios {
 
 test "a check is never cut short" with scenarios {
   with_tool(() => {
-    write_plan("4", `"jobs": 1, "max_trials": 6`)
+    write_plan(PlanFile { zones: top(2, 4), jobs: 1, max_trials: 6 })
     for script in List.filled(5, steady(102)) + [unlicensed(), steady(150, estimates: 50)] {
       Exec.register_once("sim", script)
     }
@@ -1008,7 +1023,7 @@ test "a check is never cut short" with scenarios {
 
 test "a signal that also kills a check begins no outage" with scenarios {
   with_tool(() => {
-    write_plan("2.1", `"max_trials": 2`)
+    write_plan(PlanFile { zones: top(2, 2.1), max_trials: 2 })
     write_old_folder([210])
     Exec.register("sim", Script { steps: [:sleep(1s)], code: 143 })
     tuner = start_command(tune_command)
@@ -1023,7 +1038,14 @@ test "whatever fails in an outage, what was reported is saved, and no plate is b
     with scenarios {
   set_time_limit(120s)
   with_tool(() => {
-    write_plan("2.1", `"check_after": 1, "max_trials": 2, "recheck_seconds": 1, "max_rechecks": 1`)
+    write_plan(PlanFile {
+      zones: top(2, 2.1),
+      check_after: 1,
+      max_trials: 2,
+      recheck_seconds: 1s,
+      max_rechecks: 1,
+    })
+
     write_old_folder([])
     Exec.register("sim", unlicensed())
     first = simulate(() => run_command(tune_command))
@@ -1041,8 +1063,9 @@ test "whatever fails in an outage, what was reported is saved, and no plate is b
   })
 }
 
-// The rules for outages, written from the ticket alone. One run ends each second, rechecks take no
-// time to come, and there are always more plates, none of which a crash could keep from a check.
+// The rules for outages, written from README.md's words and not from the code. One run ends each
+// second, rechecks take no time to come, and there are always more plates, none of which a crash
+// could keep from a check.
 data Model {
   jobs: Int,
   check_after: Int,
@@ -1154,20 +1177,17 @@ test "however trials and checks end, the tuner agrees with the model" (
   }
 
   with_tool(() => {
-    write_plan(
-      "9",
-      `"crash_radius_mm": 0, "recheck_seconds": 0.001, "jobs": `
-        + "{model.jobs}"
-        + `, "check_after": `
-        + "{check_after}"
-        + `, "max_trials": `
-        + "{max_trials}"
-        + `, "max_rechecks": `
-        + "{rechecks_left}",
-    )
+    write_plan(PlanFile {
+      zones: top(2, 9),
+      time_limit_seconds: 1h,
+      crash_radius_mm: 0,
+      jobs: model.jobs,
+      max_trials,
+      check_after,
+      recheck_seconds: 1ms,
+      max_rechecks: rechecks_left,
+    })
 
-    usual = read_file("plan.json") else panic("it was just written")
-    write_file("plan.json", usual.replace(`"time_limit_seconds": 10, `, ""))
     for script in model.scripts { Exec.register_once("sim", script) }
     tuner = start_command(tune_command)
 
@@ -1184,32 +1204,24 @@ test "however trials and checks end, the tuner agrees with the model" (
   })
 }
 
-// A plan like those in the ticket for first_plates, whose zones go from 2.50 to 3.50 mm.
-fn write_list(zones: [Str], entries: Str, settings: Str = `"jobs": 1`) {
-  ranges = zones.map(name => `{"name": "` + name + `", "min_mm": 2.5, "max_mm": 3.5}`)
-  write_file(
-    "plan.json",
-    `{"simulator": ["sim"], "tones": [{"name": "tap", "hz": 100}], `
-      + "\"zones\": [{ranges.join(", ")}], \"first_plates\": [{entries}], {settings}}",
-  )
-}
+// The plan that the tests of lists start from.
+const listing = PlanFile { zones: top(2.5, 3.5), step_mm: 0.05, time_limit_seconds: 1h }
+
+const top_and_edge = top(2.5, 3.5) + [Zone { name: "edge", min_mm: 2.5, max_mm: 3.5 }]
 
 test "a listed plate that lacks a zone, or names an unknown one, is refused" with scenarios {
   with_tool(() => {
     mistake = "platetune: the plan has a mistake: first_plates"
-    write_list(["top", "edge"], `{"top": 2.8, "edge": 3.1}, {"top": 2.9}`)
+    entries = [entry([("top", 2.8), ("edge", 3.1)]), entry([("top", 2.9)])]
+    write_plan(PlanFile { ..listing, zones: top_and_edge, jobs: 1, first_plates: entries })
     expect run_command(tune_command)
       == CommandResult { exit_code: 2, stderr: "{mistake}[1]: zone edge has no thickness\n" }
 
-    write_list(["top"], `{"top": 2.8, "waist": 3.0}`)
+    write_plan(PlanFile { ..listing, jobs: 1, first_plates: [entry([("top", 2.8), ("waist", 3)])] })
     expect run_command(tune_command)
       == CommandResult { exit_code: 2, stderr: "{mistake}[0]: there's no zone named waist\n" }
     expect Exec.calls.is_empty()
   })
-}
-
-fn tops(thicknesses: Str) -> Text {
-  thicknesses.words().map(mm => `{"top": ` + mm + "}").join(", ")
 }
 
 fn tops_run(calls: [List<Text>]) -> Text {
@@ -1218,7 +1230,8 @@ fn tops_run(calls: [List<Text>]) -> Text {
 
 test "a listed plate can be the one to carve, which ends the search" with scenarios {
   with_tool(() => {
-    write_list(["top", "edge"], `{"edge": 3.1, "top": 2.8}, {"top": 2.9, "edge": 3.0}`)
+    entries = [entry([("edge", 3.1), ("top", 2.8)]), entry([("top", 2.9), ("edge", 3)])]
+    write_plan(PlanFile { ..listing, zones: top_and_edge, jobs: 1, first_plates: entries })
     Exec.register("sim", steady(100))
     result = run_command(tune_command)
     expect result.exit_code == 0 and Exec.calls == [["sim", "top=2.80", "edge=3.10"]]
@@ -1242,12 +1255,18 @@ test "a listed plate can be the one to carve, which ends the search" with scenar
 test "listed plates count toward max_trials, and the list may change between runs" with scenarios {
   with_tool(() => {
     for hertz in [104, 98, 90, 100] { Exec.register_once("sim", steady(hertz)) }
-    write_list(["top"], tops("3.4 2.7 3.15"), `"jobs": 1, "max_trials": 2`)
+    write_plan(PlanFile { ..listing, jobs: 1, max_trials: 2, first_plates: tops([3.4, 2.7, 3.15]) })
     first = run_command(tune_command)
     expect first.exit_code == 1 and first.stdout.starts_with("Thickness map, from trial 2. It MISS")
     expect tops_run(Exec.calls) == "3.40 2.70"
 
-    write_list(["top"], tops("2.7 2.95 3.4 3.15 3.3"), `"jobs": 1, "max_trials": 9`)
+    write_plan(PlanFile {
+      ..listing,
+      jobs: 1,
+      max_trials: 9,
+      first_plates: tops([2.7, 2.95, 3.4, 3.15, 3.3]),
+    })
+
     second = run_command(tune_command)
     expect second.exit_code == 0 and second.stdout.starts_with("Thickness map, from trial 4. Every")
     expect tops_run(Exec.calls) == "3.40 2.70 2.95 3.15"
@@ -1260,7 +1279,7 @@ test "a listed plate is retried, and listing it again doesn't run it again" with
       Exec.register_once("sim", script)
     }
 
-    write_list(["top"], tops("2.7 2.7 3.4 2.7 3.15"))
+    write_plan(PlanFile { ..listing, jobs: 1, first_plates: tops([2.7, 2.7, 3.4, 2.7, 3.15]) })
     result = run_command(tune_command)
     expect result.exit_code == 0 and tops_run(Exec.calls) == "2.70 2.70 3.40 3.15"
     expect reports_in(result.stderr)[0] == "trial 1  top=2.70  {no_license}"
@@ -1271,11 +1290,17 @@ test "a listed plate is retried, and listing it again doesn't run it again" with
 test "a listed plate is never cut short, though the search's own are" with scenarios {
   with_tool(() => {
     for _ in 0..5 { Exec.register_once("sim", steady(98)) }
-    write_list(["top"], tops("2.5 2.55 2.6 2.65 2.7"), `"jobs": 1, "max_trials": 5`)
+    write_plan(PlanFile {
+      ..listing,
+      jobs: 1,
+      max_trials: 5,
+      first_plates: tops([2.5, 2.55, 2.6, 2.65, 2.7]),
+    })
+
     expect run_command(tune_command).exit_code == 1
 
     Exec.register("sim", slow_starter(100))
-    write_list(["top"], tops("3.15"), `"jobs": 2, "max_trials": 7`)
+    write_plan(PlanFile { ..listing, jobs: 2, max_trials: 7, first_plates: tops([3.15]) })
     result = run_command(tune_command)
     expect result.exit_code == 0 and result.stdout.contains("top    3.15 mm")
     expect result.stdout.contains("6 finished, 1 cut short")
@@ -1285,7 +1310,14 @@ test "a listed plate is never cut short, though the search's own are" with scena
 test "a listed plate whose trial is set aside on resuming runs again" with scenarios {
   with_tool(() => {
     Exec.register("sim", steady(100), ["top=3.15"])
-    write_list(["top"], tops("3.15"), `"jobs": 1, "max_trials": 1, "check_after": 1`)
+    write_plan(PlanFile {
+      ..listing,
+      jobs: 1,
+      max_trials: 1,
+      check_after: 1,
+      first_plates: tops([3.15]),
+    })
+
     write_file(
       "out/trials.json",
       `{"simulator":["sim"],"zones":["top"],"tones":["tap"],"trials":[{"plate":[315],`
@@ -1300,7 +1332,13 @@ test "a listed plate whose trial is set aside on resuming runs again" with scena
 
 test "checks come before the list, which goes on after an outage" with scenarios {
   with_tool(() => {
-    write_list(["top"], tops("2.7 3.4 3.35 3.15"), `"jobs": 1, "check_after": 2`)
+    write_plan(PlanFile {
+      ..listing,
+      jobs: 1,
+      check_after: 2,
+      first_plates: tops([2.7, 3.4, 3.35, 3.15]),
+    })
+
     for script in [steady(98), unlicensed(), unlicensed(), unlicensed()] {
       Exec.register_once("sim", script)
     }
@@ -1313,14 +1351,10 @@ test "checks come before the list, which goes on after an outage" with scenarios
   })
 }
 
-// The usual plan, from 2.00 to 4.00 mm, with these plates listed.
-fn write_wide_list(thicknesses: Str, settings: Str = `"jobs": 1`) {
-  write_plan("4", "{settings}, \"first_plates\": [{tops(thicknesses)}]")
-}
-
 test "real crashes in the list stop only the first run" with scenarios {
   with_tool(() => {
-    write_wide_list(each("3 2.9 2 2.2 2.4 2.6 3.5", "2 2.2 2.4 2.6 2.8 3.5"))
+    first_plates = each(tops([3, 2.9, 2, 2.2, 2.4, 2.6, 3.5]), tops([2, 2.2, 2.4, 2.6, 2.8, 3.5]))
+    write_plan(PlanFile { zones: top(2, 4), jobs: 1, first_plates })
     Exec.register("sim", crashing())
     Exec.register("sim", steady(120), ["top=3.00"])
     Exec.register("sim", steady(100), ["top=3.50"])
@@ -1336,7 +1370,7 @@ test "real crashes in the list stop only the first run" with scenarios {
 
 test "a plate whose simulation blew up after its final line isn't the one to carve" with scenarios {
   with_tool(() => {
-    write_wide_list("2 3")
+    write_plan(PlanFile { zones: top(2, 4), jobs: 1, first_plates: tops([2, 3]) })
     Exec.register("sim", Script {
       steps: [:stdout("final tap=nan\nfinal tap=100\nfinal mesh saved\n")],
     })
@@ -1353,7 +1387,12 @@ test "a plate whose simulation blew up after its final line isn't the one to car
 
 test "a listed plate that can't be simulated is passed over, and she's told once" with scenarios {
   with_tool(() => {
-    write_list(["top"], tops("3.6 3.07 3.07 2.7 2.8 3.15"))
+    write_plan(PlanFile {
+      ..listing,
+      jobs: 1,
+      first_plates: tops([3.6, 3.07, 3.07, 2.7, 2.8, 3.15]),
+    })
+
     Exec.register("sim", steady(100))
     Exec.register("sim", unlicensed(), ["top=2.70"])
     result = run_command(tune_command)
@@ -1374,13 +1413,19 @@ test "a listed plate that can't be simulated is passed over, and she's told once
 test "a listed plate runs once her steps include it, and then needs no mention" with scenarios {
   with_tool(() => {
     Exec.register("sim", steady(98))
-    write_list(["top"], tops("3.07 3.15"), `"max_trials": 1`)
+    write_plan(PlanFile { ..listing, max_trials: 1, first_plates: tops([3.07, 3.15]) })
     expect run_command(tune_command).stderr.starts_with("listed  top=3.07  not run")
 
-    write_list(["top"], tops("3.07 3.15"), `"max_trials": 2, "step_mm": 0.01`)
+    write_plan(PlanFile {
+      ..listing,
+      max_trials: 2,
+      step_mm: 0.01,
+      first_plates: tops([3.07, 3.15]),
+    })
+
     expect run_command(tune_command).exit_code == 1 and tops_run(Exec.calls) == "3.15 3.07"
 
-    write_list(["top"], tops("3.07 3.15"), `"max_trials": 2`)
+    write_plan(PlanFile { ..listing, max_trials: 2, first_plates: tops([3.07, 3.15]) })
     expect not run_command(tune_command).stderr.contains("listed")
   })
 }
@@ -1403,7 +1448,7 @@ test "however it's stopped and the list is changed, what's waiting goes first an
     Exec.register("sim", steady(105))
     Exec.register("sim", steady(104, estimates: 9), ["top=2.60"])
     for sitting in sittings {
-      listed = sitting.entries.map(entry => 250 + 5 * entry)
+      listed = sitting.entries.map(steps => 250 + 5 * steps)
       done = List.filled_by(21, i => 250 + 5 * i).filter(top => is_saved_as("finished", top))
       var waiting = List<Text>()
       for top in listed {
@@ -1412,8 +1457,8 @@ test "however it's stopped and the list is changed, what's waiting goes first an
         waiting.push_unique("top={plan.millimeters_text(top)}")
       }
 
-      entries = tops(listed.map(top => plan.millimeters_text(top)).join(" "))
-      write_list(["top"], entries, `"jobs": ` + "{1 + sitting.more_jobs}")
+      first_plates = tops(listed.map(Millimeters.units))
+      write_plan(PlanFile { ..listing, jobs: 1 + sitting.more_jobs, first_plates })
       earlier_calls = Exec.calls.size
       tuner = start_command(tune_command)
       scenarios.wait(Duration.from_ms(sitting.run_ms))
@@ -1438,10 +1483,14 @@ test "whatever trouble is ahead of it in the list, a winner is reached by runnin
     Exec.register("sim", unlicensed())
     Exec.register("sim", hanging(), ["top=2.60"])
     Exec.register("sim", steady(100), ["top=3.50"])
-    listed = entries.map(entry => plan.millimeters_text(250 + 5 * entry))
-    settings = "\"jobs\": {1 + more_jobs}, \"check_after\": {1 + more_doubts}, "
-      + `"crash_radius_mm": 0, "time_limit_seconds": 1`
-    write_list(["top"], tops("{listed.join(" ")} 3.5"), settings)
+    write_plan(PlanFile {
+      ..listing,
+      time_limit_seconds: 1s,
+      crash_radius_mm: 0,
+      jobs: 1 + more_jobs,
+      check_after: 1 + more_doubts,
+      first_plates: tops(entries.map(steps => Millimeters.units(250 + 5 * steps))) + tops([3.5]),
+    })
 
     // Each run that gives up sets aside a trial of one of them, and two cost a plate its place.
     for _ in 0..=2 * entries.size {
@@ -1464,15 +1513,16 @@ test "whatever fails, a listed plate that was reported as finished isn't run aga
   set_time_limit(120s)
   with_tool(() => {
     // With checks off, each start is a trial.
-    settings = `"time_limit_seconds": 10, "check_after": 0, "max_trials": `
-    write_list(["top"], tops("2.7 3.4"), settings + "2")
+    first_plates = tops([2.7, 3.4])
+    unchecked = PlanFile { ..listing, time_limit_seconds: 10s, check_after: 0, first_plates }
+    write_plan(PlanFile { ..unchecked, max_trials: 2 })
     Exec.register("sim", steady(105, estimates: 1))
     Exec.register("sim", steady(104, estimates: 2), ["top=3.40"])
     first = simulate(() => run_command(tune_command))
     scenarios.power_loss()
     earlier_calls = Exec.calls.size
 
-    write_list(["top"], tops("2.7 3.4"), settings + "5")
+    write_plan(PlanFile { ..unchecked, max_trials: 5 })
     expect run_command(tune_command).exit_code == 1
     for line in reports_in(first.stderr).filter(line => line.contains("cents off")) {
       expect starts_of(Exec.calls[earlier_calls..], line.words().list()[2]) == 0
