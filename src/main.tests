@@ -5,6 +5,10 @@ import server/scenarios { CommandResult, read_file, run_command, start_command, 
 import ./plan { Millimeters }
 import ./pty { Pty, Ptys }
 import ./scenes/plans { PlanFile, Zone, entry, top, tops, write_plan }
+import ./scenes/saved {
+  as_of_each_trial, finished_flat, in_doubt, saved_doubts, saved_outcomes, saved_trials,
+  write_trials,
+}
 
 // The simulated machine can't open a terminal by itself.
 type Pipes {}
@@ -52,35 +56,10 @@ fn starts_of(calls: [List<Text>], plate: Str) -> Int {
   calls.count(words => words == ["sim", plate])
 }
 
-fn saved_trials() -> Int { (read_file("out/trials.json") else "").count(`"plate"`) }
-
-// What's said of the saved trials under today's plan, as of each of them.
-fn as_of_each_trial(describe: concurrent fn(Plan, [Trial]) -> Text) -> List<Text> {
-  if read_file("out/trials.json") is none { return [] }
-  scenarios.main_host().run_function(() => {
-    wanted = plan.parse(read_file("plan.json") else "") catch e { panic("{e.reason}") }
-    history = results.load(Folder.open_to_read("out"), wanted) catch _ {
-      panic("the saved trials can't be read")
-    }
-
-    List.filled_by(history.size, i => describe(wanted, history[..i + 1]))
-  })
-}
-
-fn saved_doubts() -> Int {
-  (read_file("out/trials.json") else "").count(`"is_in_doubt":true`)
-}
-
 fn saved_reports() -> List<Text> { as_of_each_trial(report.latest_trial) }
 
 fn reports_in(stderr: Str) -> List<Text> {
   stderr.lines().filter(line => line.starts_with("trial ")).map(line => "{line}")
-}
-
-// How many saved trials ended in this way, for each of the first three plates.
-fn saved_outcomes(kind: Str) -> List<Int> {
-  saved = read_file("out/trials.json") else ""
-  [200, 210, 220].map(top => saved.count("[{top}]," + `"outcome":{"` + kind))
 }
 
 test "the search ends at the first plate that's on target, and leaves its map" with scenarios {
@@ -107,7 +86,7 @@ test "no more trials run at once than jobs, or in all than max_trials" with scen
     tuner = start_command(tune_command)
     scenarios.wait(1s)
     expect Exec.calls.size == 3
-    expect tuner.wait_for_exit(10s) == 1 and Exec.calls.size == 5 and saved_trials() == 5
+    expect tuner.wait_for_exit(10s) == 1 and Exec.calls.size == 5 and saved_trials().size == 5
   })
 }
 
@@ -151,7 +130,7 @@ test "doubt is saved, and only a trial that started later clears it" with scenar
     first = start_command(tune_command)
     scenarios.wait(2s)
     first.signal(:kill)
-    expect saved_trials() == 2 and saved_doubts() == 1
+    expect saved_trials().size == 2 and saved_doubts() == 1
 
     Exec.register_once("sim", steady(100))
     expect run_command(tune_command).exit_code == 0 and saved_doubts() == 0
@@ -291,7 +270,7 @@ test "an interrupted search keeps what had ended, and goes on from there" with s
     expect shown.exit_code == 1 and shown.stdout.contains("top    2.00 mm")
 
     first.signal(:int)
-    expect first.wait_for_exit(1s) == 130 and saved_trials() == 1
+    expect first.wait_for_exit(1s) == 130 and saved_trials().size == 1
     expect first.stdout() == shown.stdout and read_file("out/map.txt") == shown.stdout
     expect run_command(tune_command).stdout
       .contains("3 finished, 0 cut short, 0 killed at a limit, 0 failed")
@@ -404,7 +383,7 @@ test "a signal that also kills the simulators counts against no plate" with scen
     tuner.signal(signal)
     expect tuner.wait_for_exit(1s) == exit_code
     expect tuner.stderr() == "interrupted, so run the same command to go on\n"
-    expect Exec.calls.size == 3 and saved_trials() == 0
+    expect Exec.calls.size == 3 and saved_trials().is_empty()
   })
 }
 
@@ -430,14 +409,15 @@ test "whatever fails, no reported trial is lost, and the search can be completed
     Exec.register("sim", steady(110, estimates: 1))
     Exec.register("sim", steady(105, estimates: 2), ["top=2.10"])
     first = simulate(() => run_command(tune_command))
-    expect saved_trials() >= first.stderr.count("cents off")
+    expect saved_trials().size >= first.stderr.count("cents off")
     scenarios.power_loss()
     survivors = saved_reports()
     expect reports_in(first.stderr).all(line => survivors.has(line))
 
     // A fault may also hang a simulator, or kill it from outside. Twice killed is a crash.
-    kills = saved_outcomes("failed")
-    hangs = saved_outcomes("stopped")
+    by_plate = [200, 210, 220].map(thickness => saved_outcomes(thickness))
+    kills = by_plate.map(outcomes => outcomes.count(outcome => outcome is :failed(_)))
+    hangs = by_plate.map(outcomes => outcomes.count(outcome => outcome is :stopped(_)))
     crashes = kills.count(count => count == 2)
     second = run_command(tune_command)
     expect second.exit_code == 1 and saved_reports() == survivors + reports_in(second.stderr)
@@ -548,7 +528,7 @@ test "whenever and however its folder loses its name, the tuner stops and touche
   set_time_limit(120s)
   with_tool(() => {
     write_plan(PlanFile { zones: top(2, 4), jobs: 1, check_after: 1, recheck_seconds: 100ms })
-    write_old_folder([])
+    write_trials([finished_flat(200)])
     for _ in 0..2 { Exec.register_once("sim", unlicensed()) }
     Exec.register("sim", steady(105, estimates: 1))
 
@@ -601,7 +581,7 @@ test "a simulator that can't be started is no crash" with scenarios {
       stderr: "platetune: can't run the simulator: no such file or folder\n",
     }
 
-    expect saved_trials() == 0
+    expect saved_trials().is_empty()
   })
 }
 
@@ -612,7 +592,7 @@ test "running out of terminals is no crash" with scenarios {
     result = run_command(tune_command)
     expect result.exit_code == 2
       and result.stderr.starts_with("platetune: can't run the simulator: ")
-    expect Exec.calls.is_empty() and saved_trials() == 0
+    expect Exec.calls.is_empty() and saved_trials().is_empty()
   })
 }
 
@@ -679,27 +659,20 @@ test "a search goes on from a file that an earlier version saved" with scenarios
   })
 }
 
-// A folder from before doubt was recorded, in which 2.00 mm finished 35 cents flat, and each of
-// these plates then failed.
-fn write_old_folder(failures: [Int]) {
-  var listed = `{"plate":[200],"outcome":{"finished":{"tones":[793765],"wander":[]}}}`
-  for top in failures {
-    listed += `,{"plate":[`
-      + "{top}"
-      + `],"outcome":{"failed":{"fault":{"exit_code":1},"last_line":"no license"}}}`
-  }
-
-  head = `{"simulator":["sim"],"zones":["top"],"tones":["tap"],"trials":`
-  write_file("out/trials.json", "{head}[{listed}]}")
-}
+// A file from before doubt was recorded, in which 2.00 mm finished and then 2.10 mm crashed.
+const ruined_file = """
+  \{"simulator":["sim"],"zones":["top"],"tones":["tap"],"trials":[
+  \{"plate":[200],"outcome":\{"finished":\{"tones":[793765],"wander":[]}}},
+  \{"plate":[210],"outcome":\{"failed":\{"fault":\{"exit_code":1},"last_line":"no license"}}},
+  \{"plate":[210],"outcome":\{"failed":\{"fault":\{"exit_code":1},"last_line":"no license"}}}]}
+  """
 
 test "a search that an outage ruined recovers when it's resumed, but not by `show`" with scenarios {
   with_tool(() => {
     write_plan(PlanFile { zones: top(2, 2.1), jobs: 1, check_after: 2, max_trials: 3 })
-    write_old_folder([210, 210])
-    saved = read_file("out/trials.json")
+    write_file("out/trials.json", ruined_file)
     expect run_command("show plan.json out").stdout.ends_with("2 failed.\nRepeatable crashes: 1.\n")
-    expect read_file("out/trials.json") == saved
+    expect read_file("out/trials.json") == ruined_file
 
     Exec.register("sim", steady(100))
     result = run_command(tune_command)
@@ -721,7 +694,7 @@ test "a search that an outage ruined recovers when it's resumed, but not by `sho
 test "resuming sets nothing aside with too little doubt, or with check_after at 0" with scenarios {
   with_tool(() => {
     write_plan(PlanFile { zones: top(2, 2.1), jobs: 1, check_after: each(0, 3) })
-    write_old_folder([210, 210])
+    write_file("out/trials.json", ruined_file)
     Exec.register("sim", steady(98))
     expect run_command(tune_command).stdout.ends_with("2 failed.\nRepeatable crashes: 1.\n")
   })
@@ -752,7 +725,7 @@ test "a crash stands if the last check passes, whose tones count for nothing" wi
       max_trials: each(3, 200),
     })
 
-    write_old_folder([])
+    write_trials([finished_flat(200)])
     Exec.register("sim", crashing(), ["top=2.10"])
     Exec.register("sim", steady(100), ["top=2.00"])
     result = run_command(tune_command)
@@ -777,7 +750,7 @@ test "there's no last check with check_after at 0, or with the only finished pla
       )
     )
 
-    write_old_folder([])
+    write_trials([finished_flat(200)])
     Exec.register("sim", crashing())
     result = run_command(tune_command)
     expect result.exit_code == 1 and result.stdout.ends_with("Repeatable crashes: 1.\n")
@@ -788,7 +761,7 @@ test "there's no last check with check_after at 0, or with the only finished pla
 test "no trial starts during a check, which is made again if enough fail meanwhile" with scenarios {
   with_tool(() => {
     write_plan(PlanFile { zones: top(2, 4), jobs: 3, check_after: 1, max_trials: 5 })
-    write_old_folder([])
+    write_trials([finished_flat(200)])
     for script in [unlicensed(), unlicensed(after: 1s), steady(105, estimates: 15)] {
       Exec.register_once("sim", script)
     }
@@ -813,7 +786,7 @@ test "a check that doesn't pass sets aside the doubts, and the trouble that foll
     with scenarios {
   with_tool(() => {
     write_plan(PlanFile { zones: top(2, 4), jobs: 3, check_after: 1, max_rechecks: 0 })
-    write_old_folder([])
+    write_trials([finished_flat(200)])
     for script in [unlicensed(), steady(105, estimates: 15), hanging(), unlicensed()] {
       Exec.register_once("sim", script)
     }
@@ -849,7 +822,7 @@ test "the search rides out an outage, which uses up no trials" with scenarios {
       max_trials: 3,
     })
 
-    write_old_folder([])
+    write_trials([finished_flat(200)])
     for _ in 0..4 { Exec.register_once("sim", unlicensed()) }
     Exec.register("sim", steady(98), ["top=2.00"])
     Exec.register("sim", steady(100), ["top=2.10"])
@@ -876,7 +849,7 @@ test "the search rides out an outage, which uses up no trials" with scenarios {
 test "a simulator that hangs for a while is ridden out too, even at the last check" with scenarios {
   with_tool(() => {
     write_plan(PlanFile { zones: top(2, 2.1), jobs: 1 })
-    write_old_folder([])
+    write_trials([finished_flat(200)])
     for _ in 0..2 { Exec.register_once("sim", hanging()) }
     Exec.register("sim", steady(100))
     expect events_in(run_command(tune_command).stderr)[1..] == [
@@ -900,7 +873,7 @@ test "each recheck comes recheck_seconds after the last check, until none are le
       max_rechecks: 2,
     })
 
-    write_old_folder([210, 210])
+    write_trials([finished_flat(200), in_doubt(210), in_doubt(210)])
     Exec.register("sim", unlicensed())
     tuner = start_command(tune_command)
     for checks in 1..=3 {
@@ -921,7 +894,7 @@ test "each recheck comes recheck_seconds after the last check, until none are le
 test "max_rechecks is for all of a run's outages together" with scenarios {
   with_tool(() => {
     write_plan(PlanFile { zones: top(2, 2.1), check_after: 1, max_rechecks: 1 })
-    write_old_folder([])
+    write_trials([finished_flat(200)])
     for script in [unlicensed(), unlicensed(), steady(98)] { Exec.register_once("sim", script) }
     Exec.register("sim", unlicensed())
     expect run_command(tune_command).stderr.ends_with("{down}\n") and Exec.calls.size == 5
@@ -935,7 +908,7 @@ test "meeting the targets ends the search during a check, an outage or the last 
     with scenarios {
   with_tool(() => {
     write_plan(PlanFile { zones: top(2, 4), check_after: 1, max_rechecks: each(0, 1) })
-    write_old_folder([])
+    write_trials([finished_flat(200)])
     for script in [unlicensed(), steady(100, estimates: 20), each(unlicensed(), hanging())] {
       Exec.register_once("sim", script)
     }
@@ -948,7 +921,7 @@ test "meeting the targets ends the search during a check, an outage or the last 
 test "a signal ends the wait for a recheck, and what was set aside stays so" with scenarios {
   with_tool(() => {
     write_plan(PlanFile { zones: top(2, 2.1), crash_radius_mm: 0 })
-    write_old_folder([210, 210])
+    write_trials([finished_flat(200), in_doubt(210), in_doubt(210)])
     Exec.register("sim", unlicensed())
     tuner = start_command(tune_command)
     scenarios.wait(5s)
@@ -1003,7 +976,7 @@ test "a running trial can supply the plate to check with" with scenarios {
 test "a check that blows up doesn't pass" with scenarios {
   with_tool(() => {
     write_plan(PlanFile { zones: top(2, 2.1), max_trials: 2, max_rechecks: 0 })
-    write_old_folder([210])
+    write_trials([finished_flat(200), in_doubt(210)])
     Exec.register("sim", blowing_up())
     expect run_command(tune_command).stderr
       .ends_with("down: failed (no final tones: final tap=nan)\n")
@@ -1024,7 +997,7 @@ test "a check is never cut short" with scenarios {
 test "a signal that also kills a check begins no outage" with scenarios {
   with_tool(() => {
     write_plan(PlanFile { zones: top(2, 2.1), max_trials: 2 })
-    write_old_folder([210])
+    write_trials([finished_flat(200), in_doubt(210)])
     Exec.register("sim", Script { steps: [:sleep(1s)], code: 143 })
     tuner = start_command(tune_command)
     scenarios.wait(each(999ms, 1s, 1001ms, 1040ms))
@@ -1046,7 +1019,7 @@ test "whatever fails in an outage, what was reported is saved, and no plate is b
       max_rechecks: 1,
     })
 
-    write_old_folder([])
+    write_trials([finished_flat(200)])
     Exec.register("sim", unlicensed())
     first = simulate(() => run_command(tune_command))
     scenarios.power_loss()
@@ -1430,10 +1403,6 @@ test "a listed plate runs once her steps include it, and then needs no mention" 
   })
 }
 
-fn is_saved_as(kind: Str, top: Int) -> Bool {
-  (read_file("out/trials.json") else "").contains("[{top}]," + `"outcome":{"` + kind)
-}
-
 // One run of the tuner, with a list of its own. An entry is a number of steps above 2.50 mm.
 type Entry = Int where 0 <= it <= 7
 type Entries = List<Entry> where it.size <= 6
@@ -1449,12 +1418,17 @@ test "however it's stopped and the list is changed, what's waiting goes first an
     Exec.register("sim", steady(104, estimates: 9), ["top=2.60"])
     for sitting in sittings {
       listed = sitting.entries.map(steps => 250 + 5 * steps)
-      done = List.filled_by(21, i => 250 + 5 * i).filter(top => is_saved_as("finished", top))
+      done =
+        saved_trials().filter(trial => trial.outcome is :finished(_)).map(trial => trial.plate[0])
+
       var waiting = List<Text>()
-      for top in listed {
+      for thickness in listed {
         // The search may have cut it short before it was listed, and then it has had its trial.
-        if done.has(top) or is_saved_as("stopped", top) { continue }
-        waiting.push_unique("top={plan.millimeters_text(top)}")
+        if saved_outcomes(thickness).any(outcome => outcome is :finished(_) | :stopped(_)) {
+          continue
+        }
+
+        waiting.push_unique("top={plan.millimeters_text(thickness)}")
       }
 
       first_plates = tops(listed.map(Millimeters.units))
@@ -1468,7 +1442,7 @@ test "however it's stopped and the list is changed, what's waiting goes first an
       started = Exec.calls[earlier_calls..].map(words => words[1])
       expect started.first_items(waiting.size) == waiting.first_items(started.size)
       expect Set.of(started).size == started.size
-      expect not done.any(top => started.has("top={plan.millimeters_text(top)}"))
+      expect not done.any(thickness => started.has("top={plan.millimeters_text(thickness)}"))
     }
   })
 }
