@@ -5,15 +5,19 @@ import server/scenarios { CommandResult, read_file, run_command, start_command, 
 import ./plan { Millimeters }
 import ./pty { Pty, Ptys }
 import ./scenes/plans { PlanFile, Zone, entry, top, tops, write_plan }
+import ./scenes/reports { events_in, no_license, reports_in }
 import ./scenes/saved {
   as_of_each_trial, finished_flat, in_doubt, saved_doubts, saved_outcomes, saved_trials,
   write_trials,
 }
+import ./scenes/simulators {
+  blowing_up, crashing, hanging, slow_starter, starts_of, steady, unlicensed,
+}
 
 // The simulated machine can't open a terminal by itself.
-type Pipes {}
+pub data Pipes {}
 
-Pipes is Ptys {
+pub Pipes is Ptys {
   fn open(self) -> Ptys.open {
     match Exec.pipe() {
       :ok(reader, writer) => :ok(Pty { reader, writer })
@@ -24,43 +28,13 @@ Pipes is Ptys {
 
 with Ptys = Pipes {}
 
-const tune_command = "tune plan.json out"
+pub const tune_command = "tune plan.json out"
 
-fn with_tool(scene: fn()) {
+pub fn with_tool(scene: fn()) {
   scenarios.run(main, autostart: false, files: [("/proc/uptime", "")], scene)
 }
 
-// Prints an estimate every 100 ms, and then the same frequency as its final one.
-fn steady(hertz: Int, estimates: Int = 4) -> Script {
-  var steps = List<ScriptStep>()
-  for _ in 0..estimates {
-    steps.extend([:sleep(100ms), :stdout("estimate tap={hertz}\r\n")])
-  }
-
-  steps.push(:stdout("final tap={hertz}\r\n"))
-  Script { steps }
-}
-
-// It looks perfect until it falls over.
-fn crashing() -> Script { Script { ..steady(100), code: 3 } }
-
-fn blowing_up() -> Script {
-  Script { steps: [:stdout("final tap=100\nfinal tap=nan\n")] }
-}
-
-fn hanging() -> Script {
-  Script { steps: [:stdout("final tap=100\r\n"), :sleep(24h)], ignores_signals: true }
-}
-
-fn starts_of(calls: [List<Text>], plate: Str) -> Int {
-  calls.count(words => words == ["sim", plate])
-}
-
 fn saved_reports() -> List<Text> { as_of_each_trial(report.latest_trial) }
-
-fn reports_in(stderr: Str) -> List<Text> {
-  stderr.lines().filter(line => line.starts_with("trial ")).map(line => "{line}")
-}
 
 test "the search ends at the first plate that's on target, and leaves its map" with scenarios {
   with_tool(() => {
@@ -143,75 +117,6 @@ test "a simulator that prints in bold under tmux hasn't crashed" with scenarios 
     Exec.register("sim", Script { steps: [:stdout("\u{1b}[1mfinal\u{1b}[m\u{f} tap=100\r\n")] })
     expect run_command(tune_command).stderr
       == "trial 1  top=2.00  0.0 cents off, the best so far\nthe targets are met\n"
-  })
-}
-
-test "hopeless trials are cut short, apart from one in ten" with scenarios {
-  with_tool(() => {
-    write_plan(PlanFile { zones: top(2, 4), jobs: 1, max_trials: 15 })
-    Exec.register("sim", steady(150, estimates: 50))
-    for _ in 0..5 { Exec.register_once("sim", steady(102)) }
-    result = run_command(tune_command)
-    expect result.stdout.contains("6 finished, 9 cut short, 0 killed at a limit, 0 failed.")
-    expect result.stderr.ends_with("max_trials is used up, so raise it to go on\n")
-    expect Exec.calls.size == 15
-  })
-}
-
-test "a simulator that prints no estimates is never cut short" with scenarios {
-  with_tool(() => {
-    write_plan(PlanFile { zones: top(2, 4), jobs: 1, max_trials: 8 })
-    for _ in 0..5 { Exec.register_once("sim", steady(102)) }
-    Exec.register("sim", Script {
-      steps: [:stdout("tap=150\n"), :sleep(5s), :stdout("final tap=150\n")],
-    })
-
-    expect run_command(tune_command).stdout.contains("8 finished, 0 cut short")
-  })
-}
-
-// It sits at 150 Hz for a second, and then jumps to its final frequency.
-fn slow_starter(hertz: Int) -> Script {
-  sitting = steady(150, estimates: 10).steps[..20]
-  Script { steps: sitting + steady(hertz, estimates: 1).steps }
-}
-
-test "a slow starter that finishes during a search protects the ones after it" with scenarios {
-  with_tool(() => {
-    write_plan(PlanFile { zones: top(2, 4), jobs: 1, max_trials: 12 })
-    for _ in 0..5 { Exec.register_once("sim", steady(102)) }
-
-    // Five are cut short. The eleventh runs in full, and shows that the twelfth may yet win.
-    for _ in 0..6 { Exec.register_once("sim", slow_starter(103)) }
-    Exec.register("sim", slow_starter(100))
-    result = run_command(tune_command)
-    expect result.exit_code == 0 and result.stdout.starts_with("Thickness map, from trial 12.")
-    expect result.stdout.contains("7 finished, 5 cut short")
-  })
-}
-
-test "a slow starter protects a trial that's already running" with scenarios {
-  with_tool(() => {
-    write_plan(PlanFile { zones: top(2, 4), jobs: 2, max_trials: 7 })
-    for _ in 0..5 { Exec.register_once("sim", steady(102)) }
-
-    // The sixth jumps before it could be judged, while the seventh is still meshing.
-    Exec.register_once("sim", Script { steps: [:stdout("estimate tap=150\nfinal tap=103\n")] })
-    Exec.register("sim", slow_starter(100))
-    result = run_command(tune_command)
-    expect result.exit_code == 0 and result.stdout.contains("7 finished, 0 cut short")
-  })
-}
-
-test "a resumed search cuts trials short by what the earlier ones showed" with scenarios {
-  with_tool(() => {
-    write_plan(PlanFile { zones: top(2, 4), jobs: 1, max_trials: 5 })
-    Exec.register("sim", steady(102))
-    expect run_command(tune_command).stdout.contains("5 finished, 0 cut short")
-
-    write_plan(PlanFile { zones: top(2, 4), jobs: 1, max_trials: 6 })
-    Exec.register_once("sim", steady(150, estimates: 50))
-    expect run_command(tune_command).stdout.contains("5 finished, 1 cut short")
   })
 }
 
@@ -700,21 +605,7 @@ test "resuming sets nothing aside with too little doubt, or with check_after at 
   })
 }
 
-// It fails as a simulator does when its license server is down.
-fn unlicensed(after: Duration = 100ms) -> Script {
-  Script { steps: [:sleep(after), :stderr("no license\n")], code: 1 }
-}
-
-const no_license = "failed (exit code 1: no license)"
 const down = "platetune: the simulator seems to be down: {no_license}"
-
-// The reports, without the plates of the trials.
-fn events_in(stderr: Str) -> List<Text> {
-  stderr.lines().map(line => {
-    (number, rest) = line.cut_text("  top=")
-    if line.starts_with("trial ") and rest is some(more) { "{number}{more[5..]}" } else { "{line}" }
-  })
-}
 
 test "a crash stands if the last check passes, whose tones count for nothing" with scenarios {
   with_tool(() => {
@@ -1179,7 +1070,6 @@ test "however trials and checks end, the tuner agrees with the model" (
 
 // The plan that the tests of lists start from.
 const listing = PlanFile { zones: top(2.5, 3.5), step_mm: 0.05, time_limit_seconds: 1h }
-
 const top_and_edge = top(2.5, 3.5) + [Zone { name: "edge", min_mm: 2.5, max_mm: 3.5 }]
 
 test "a listed plate that lacks a zone, or names an unknown one, is refused" with scenarios {
