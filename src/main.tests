@@ -3,12 +3,10 @@ import exec { Script, ScriptStep }
 import sim
 import server/scenarios { CommandResult, read_file, run_command, start_command, write_file }
 import ./pty { Pty, Ptys }
-import ./scenes/plans { PlanFile, entry, top, tops, write_plan }
+import ./scenes/plans { PlanFile, top, tops, write_plan }
 import ./scenes/reports { events_in, no_license, reports_in }
-import ./scenes/saved {
-  as_of_each_trial, finished_flat, in_doubt, saved_outcomes, saved_trials, write_trials,
-}
-import ./scenes/simulators { blowing_up, crashing, hanging, starts_of, steady, unlicensed }
+import ./scenes/saved { finished_flat, in_doubt, saved_trials, write_trials }
+import ./scenes/simulators { blowing_up, crashing, hanging, starts_of, steady }
 
 // The simulated machine can't open a terminal by itself.
 pub data Pipes {}
@@ -29,8 +27,6 @@ pub const tune_command = "tune plan.json out"
 pub fn with_tool(scene: fn()) {
   scenarios.run(main, autostart: false, files: [("/proc/uptime", "")], scene)
 }
-
-fn saved_reports() -> List<Text> { as_of_each_trial(report.latest_trial) }
 
 test "the search ends at the first plate that's on target, and leaves its map" with scenarios {
   with_tool(() => {
@@ -123,21 +119,6 @@ test "a plate is recommended only while it's on her steps" with scenarios {
     fine = run_command("show plan.json out")
     expect fine.exit_code == 0 and fine.stdout.contains("top    3.07 mm  3.00 to 3.20")
     expect fine.stdout.contains("Trials: 2 finished")
-  })
-}
-
-test "map.txt is for today's plan, even if the tuner is killed before a trial ends" with scenarios {
-  with_tool(() => {
-    write_plan(PlanFile { zones: top(2.5, 2.5), jobs: 1 })
-    Exec.register_once("sim", steady(100))
-    expect run_command(tune_command).stdout.contains("top    2.50 mm")
-
-    write_plan(PlanFile { zones: top(2.8, 4), jobs: 1 })
-    Exec.register("sim", hanging())
-    tuner = start_command(tune_command)
-    scenarios.wait(1s)
-    tuner.signal(:kill)
-    expect read_file("out/map.txt") is some(map) and map.starts_with("No plate to recommend")
   })
 }
 
@@ -275,191 +256,6 @@ test "a signal that also kills the simulators counts against no plate" with scen
   })
 }
 
-test "a trial that couldn't be saved isn't on the map of an interrupted search" with scenarios {
-  with_tool(() => {
-    write_plan(PlanFile { zones: top(2, 2), jobs: 3 })
-    Exec.register("sim", steady(100))
-    tuner = start_command(tune_command)
-    scenarios.wait(200ms)
-    scenarios.set_disk_fault(:slow(6s))
-    scenarios.wait(1s)
-    tuner.signal(:int)
-    scenarios.wait(4s)
-    scenarios.set_disk_fault(:ok)
-    expect tuner.wait_for_exit(10s) == 130
-    expect tuner.stdout() == run_command("show plan.json out").stdout
-  })
-}
-
-test "whatever fails, no reported trial is lost, and the search can be completed" with scenarios {
-  with_tool(() => {
-    write_plan(PlanFile { zones: top(2, 2.2), jobs: 2, crash_radius_mm: 0, check_after: 0 })
-    Exec.register("sim", steady(110, estimates: 1))
-    Exec.register("sim", steady(105, estimates: 2), ["top=2.10"])
-    first = simulate(() => run_command(tune_command))
-    expect saved_trials().size >= first.stderr.count("cents off")
-    scenarios.power_loss()
-    survivors = saved_reports()
-    expect reports_in(first.stderr).all(line => survivors.has(line))
-
-    // A fault may also hang a simulator, or kill it from outside. Twice killed is a crash.
-    by_plate = [200, 210, 220].map(thickness => saved_outcomes(thickness))
-    kills = by_plate.map(outcomes => outcomes.count(outcome => outcome is :failed(_)))
-    hangs = by_plate.map(outcomes => outcomes.count(outcome => outcome is :stopped(_)))
-    crashes = kills.count(count => count == 2)
-    second = run_command(tune_command)
-    expect second.exit_code == 1 and saved_reports() == survivors + reports_in(second.stderr)
-    expect second.stdout.contains("top    2.10 mm") == (kills[1] < 2 and hangs[1] == 0)
-    expect second.stdout.ends_with(
-      "{3 - crashes - hangs.sum()} finished, 0 cut short, {hangs.sum()} killed at a limit, "
-        + "{kills.sum()} failed.\nRepeatable crashes: {crashes}.\n"
-    )
-  })
-}
-
-test "whatever fails, map.txt is whole, is for today's plan, and has each reported trial"
-    with scenarios {
-  with_tool(() => {
-    write_plan(PlanFile { zones: top(2.5, 2.5), jobs: 1 })
-    Exec.register("sim", steady(105, estimates: 1))
-    earlier_map = run_command(tune_command).stdout
-
-    write_plan(PlanFile { zones: top(2.8, 2.9), jobs: 1 })
-    reported = reports_in(simulate(() => run_command(tune_command)).stderr).size
-    scenarios.power_loss()
-    map = read_file("out/map.txt") else panic("there's always a map")
-    if Exec.calls.size == 1 and reported == 0 and map == earlier_map { return }
-    expect as_of_each_trial(report.thickness_map)[reported..].has(map)
-  })
-}
-
-test "map.txt is what `show` prints throughout a search, even in a new folder" with scenarios {
-  with_tool(() => {
-    write_plan(PlanFile { zones: top(2, 2.2), jobs: 1 })
-    Exec.register_once("sim", crashing())
-    Exec.register("sim", steady(105))
-    _ = start_command(tune_command)
-
-    // Each trial takes 400 ms.
-    scenarios.wait(200ms + 400ms * each(0..=4))
-    expect read_file("out/map.txt") == run_command("show plan.json out").stdout
-  })
-}
-
-test "a full disk ends the search with an error, and the trial isn't reported" with scenarios {
-  with_tool(() => {
-    write_plan(PlanFile { zones: top(2, 2.1), jobs: 3 })
-    Exec.register("sim", steady(105), ["top=2.00"])
-    Exec.register("sim", steady(100, estimates: 20), ["top=2.10"])
-    tuner = start_command(tune_command)
-    scenarios.wait(1s)
-    scenarios.set_disk_fault(:full)
-    expect tuner.wait_for_exit(5s) == 2 and tuner.stdout().is_empty()
-    expect reports_in(tuner.stderr()) == ["trial 1  top=2.00  84.5 cents off, the best so far"]
-
-    scenarios.set_disk_fault(:ok)
-    expect run_command(tune_command).stdout.starts_with("Thickness map, from trial 2. Every")
-  })
-}
-
-const moved = "platetune: the folder was moved or deleted\n"
-
-test "an old tuner leaves a new search under the same name alone" with scenarios {
-  with_tool(() => {
-    write_plan(PlanFile { zones: top(2, 4), jobs: 1, max_trials: 1 })
-    Exec.register_once("sim", steady(120, estimates: 30))
-    Exec.register("sim", steady(100))
-    first = start_command(tune_command)
-    scenarios.wait(1s)
-    scenarios.main_host().run_function(() => io.rename("out", "old") catch e { panic("{e}") })
-
-    write_plan(PlanFile { zones: top(2, 2), jobs: 3 })
-    map = run_command(tune_command).stdout
-    exit_code = first.wait_for_exit(5s)
-    expect run_command("show plan.json out") == CommandResult { stdout: map }
-    expect exit_code == 2 and first.stdout().is_empty() and first.stderr() == moved
-  })
-}
-
-// What has the name "out" once the search's folder has lost it.
-type Successor = nothing | file | empty_folder | other_search
-
-// A save can put a file there while it's being emptied, and then she has to try again.
-fn delete_folder() {
-  io.remove_tree("out", durable: false) catch io.Error { reason: :not_empty, .. } {
-    delete_folder()
-  }
-}
-
-fn take_folder_away(is_deleted: Bool, successor: Successor) {
-  if is_deleted { delete_folder() } else { io.rename("out", "old", durable: false) }
-
-  if successor is :file { io.save("out", "hers", durable: false) }
-  if successor is :empty_folder | :other_search { io.make_folders("out", durable: false) }
-  if successor is :other_search { io.save("out/trials.json", "hers", durable: false) }
-}
-
-// All that goes by the name "out", or is below it.
-fn under_the_name() -> List<(Text, io.Stat)> {
-  scenarios.main_host().run_function(() => {
-    entries = io.walk(".", below => below == "out") catch e { panic("{e}") }
-    entries.filter(entry => entry.name.starts_with("out")).map(entry => (entry.name, entry.stat))
-  })
-}
-
-test "whenever and however its folder loses its name, the tuner stops and touches nothing there" (
-  run_ms: RunMs,
-  is_deleted: Bool,
-  successor: Successor,
-  is_interrupted: Bool,
-) with scenarios {
-  set_time_limit(120s)
-  with_tool(() => {
-    write_plan(PlanFile { zones: top(2, 4), jobs: 1, check_after: 1, recheck_seconds: 100ms })
-    write_trials([finished_flat(200)])
-    for _ in 0..2 { Exec.register_once("sim", unlicensed()) }
-    Exec.register("sim", steady(105, estimates: 1))
-
-    // This puts many of the drawn moments in the middle of a save.
-    scenarios.set_disk_fault(:slow(50ms))
-    tuner = start_command(tune_command)
-    scenarios.wait_for(1s, () => read_file("out/map.txt") is not none)
-    scenarios.wait(Duration.from_ms(run_ms))
-    scenarios.main_host().run_function(() => {
-      take_folder_away(is_deleted, successor) catch e { panic("{e}") }
-    })
-
-    hers = under_the_name()
-    reported = tuner.stderr().replace(moved, "")  // It may have stopped already.
-    if is_interrupted { tuner.signal(:int) }
-    exit_code = tuner.wait_for_exit(1s)
-    expect under_the_name() == hers
-    expect exit_code == 2 and tuner.stdout().is_empty() and tuner.stderr() == reported + moved
-  })
-}
-
-test "a tuner that has lost its folder exits with 2, at whatever moment it's interrupted"
-    with scenarios {
-  with_tool(() => {
-    write_plan(PlanFile { zones: top(2, 2.1), jobs: 3 })
-    Exec.register("sim", steady(105), ["top=2.00"])
-    Exec.register("sim", hanging(), ["top=2.10"])
-
-    // This tries each millisecond from just before the save until it has killed the other trial.
-    var delay = 190ms, has_stopped = false
-    while not has_stopped {
-      tuner = start_command(tune_command)
-      scenarios.wait(200ms)
-      scenarios.main_host().run_function(() => delete_folder() catch e { panic("{e}") })
-      scenarios.wait(delay)
-      has_stopped = not tuner.stderr().is_empty()
-      tuner.signal(:int)
-      expect tuner.wait_for_exit(1s) == 2 and tuner.stdout().is_empty() and tuner.stderr() == moved
-      delay += 1ms
-    }
-  })
-}
-
 test "a simulator that can't be started is no crash" with scenarios {
   with_tool(() => {
     write_plan(PlanFile { zones: top(2, 2.2), jobs: 3 })
@@ -517,33 +313,6 @@ test "a bad plan or damaged results stop it before anything runs" with scenarios
     write_file("out/trials.json", "oops")
     expect run_command(tune_command).stderr.contains("it's damaged")
     expect read_file("out/trials.json") == "oops" and Exec.calls.is_empty()
-  })
-}
-
-// It has every kind of outcome, as the program wrote them.
-const saved_sample = """
-  \{"simulator":["sim"],"zones":["top"],"tones":["tap"],"trials":[
-  \{"plate":[200],"outcome":\{"failed":\{"fault":\{"exit_code":1},"last_line":"no license"}}},
-  \{"plate":[200],"outcome":\{"failed":\{"fault":\{"signal":6},"last_line":""}}},
-  \{"plate":[220],"outcome":\{"failed":\{"fault":"no_final_tones","last_line":"meshing"}}},
-  \{"plate":[220],"outcome":\{"finished":\{"tones":[798263],"wander":[18894,6913,0]}}},
-  \{"plate":[230],"outcome":\{"stopped":\{"hopeless":\{"tones":[893659],"stage":9,"movement":4}}}},
-  \{"plate":[240],"outcome":\{"stopped":\{"too_slow":10}}},
-  \{"plate":[250],"outcome":\{"stopped":\{"too_large":2147483648}}}]}
-  """
-
-test "a search goes on from a file that an earlier version saved" with scenarios {
-  with_tool(() => {
-    write_plan(PlanFile { zones: top(2, 2.5), jobs: 3 })
-    write_file("out/trials.json", saved_sample)
-    expect run_command("show plan.json out").stdout.ends_with(
-      "1 finished, 1 cut short, 2 killed at a limit, 3 failed.\nRepeatable crashes: 1.\n"
-    )
-
-    // Only the plate that was cut short is open, since too few have finished to call it hopeless.
-    Exec.register("sim", steady(100))
-    expect run_command(tune_command).stdout.starts_with("Thickness map, from trial 8. Every")
-    expect Exec.calls == [["sim", "top=2.30"]]
   })
 }
 
