@@ -40,6 +40,18 @@ for _ in range(3):
 time.sleep(100)
 """, memory_limit="150M"), 1, "killed at the memory limit", "0 failed")
 
+# The memory is a pipeline's, and the kill forbids nothing nearby.
+expect_end(start("pipeline", "", simulator=["sh", "-c", """
+if [ "$1" = top=3.00 ]; then (head -c 100000000 /dev/zero; sleep 8) | tail > /dev/null; fi
+echo final tap=100
+""", "sim"], max_trials=200, memory_limit="30M", first_plates=[{"top": 3}, {"top": 3.05}]), 0,
+    "trial 1  top=3.00  killed at the memory limit\n", "from trial 2. Every", "top    3.05 mm  2.00 to 4.00",
+    "1 finished, 0 cut short, 1 killed at a limit, 0 failed.\nRepeatable crashes: 0.\n")
+
+# A program that isn't there counts against no plate.
+output = expect_end(start("missing", "", simulator=["./no-such-simulator"]), 2)
+assert output == "platetune: can't run the simulator: no such file or folder\n", output
+
 # Its main thread leaves the work to another, so the process looks like a zombie.
 expect_end(start("threaded", """
 import ctypes, threading

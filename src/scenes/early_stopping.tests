@@ -4,6 +4,7 @@ import server/scenarios { run_command }
 import ../main { Pipes, tune_command, with_tool }
 import ../pty { Ptys }
 import ./plans { PlanFile, top, write_plan }
+import ./saved { finished_flat, write_trials }
 import ./simulators { slow_starter, steady }
 
 with Ptys = Pipes {}
@@ -68,5 +69,31 @@ test "a resumed search cuts trials short by what the earlier ones showed" with s
     write_plan(PlanFile { zones: top(2, 4), jobs: 1, max_trials: 6 })
     Exec.register_once("sim", steady(150, estimates: 50))
     expect run_command(tune_command).stdout.contains("5 finished, 1 cut short")
+  })
+}
+
+test "one saved trial that wandered far protects a slow starter in a resumed search"
+    with scenarios {
+  with_tool(() => {
+    write_plan(PlanFile { zones: top(2.5, 2.75), step_mm: 0.05, jobs: 1 })
+    write_trials([250, 255, 260, 265, 270].map(thickness => {
+      finished_flat(thickness, wander: List.filled(5, if thickness == 260 { 40_000 } else { 0 }))
+    }))
+
+    Exec.register("sim", slow_starter(100))
+    result = run_command(tune_command)
+    expect result.exit_code == 0 and result.stdout == """
+      Thickness map, from trial 6. Every tone is within the tolerance of 5.0 cents.
+
+      Zone  Carve to       Allowed
+      top    2.75 mm  2.50 to 2.75
+
+      Tone  Simulated    Target  Cents
+      tap    100.0 Hz  100.0 Hz   +0.0
+
+      Trials: 6 finished, 0 cut short, 0 killed at a limit, 0 failed.
+      Repeatable crashes: 0.
+
+      """
   })
 }

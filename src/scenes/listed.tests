@@ -198,6 +198,30 @@ test "a listed plate that can't be simulated is passed over, and she's told once
   })
 }
 
+test "the list goes on to the first plate that's beyond a crash's radius" with scenarios {
+  with_tool(() => {
+    first_plates = tops([4.05, 3.07, 2.7, 2.8, 2.85])
+    write_plan(PlanFile { ..listing, zones: top(2, 4), jobs: 1, first_plates })
+    Exec.register("sim", steady(100))
+    Exec.register("sim", crashing(), ["top=2.70"])
+    result = run_command(tune_command)
+    expect result.stderr.contains("top=3.07  not run, since it's between your steps\n")
+    expect result.exit_code == 0 and result.stdout == """
+      Thickness map, from trial 3. Every tone is within the tolerance of 5.0 cents.
+
+      Zone  Carve to       Allowed
+      top    2.85 mm  2.00 to 4.00
+
+      Tone  Simulated    Target  Cents
+      tap    100.0 Hz  100.0 Hz   +0.0
+
+      Trials: 1 finished, 0 cut short, 0 killed at a limit, 2 failed.
+      Repeatable crashes: 1.
+
+      """
+  })
+}
+
 test "a listed plate runs once her steps include it, and then needs no mention" with scenarios {
   with_tool(() => {
     Exec.register("sim", steady(98))

@@ -3,7 +3,7 @@ import exec { Script }
 import server/scenarios { run_command }
 import ../main { Pipes, tune_command, with_tool }
 import ../pty { Ptys }
-import ./plans { PlanFile, top, tops, write_plan }
+import ./plans { PlanFile, Tone, Zone, top, tops, write_plan }
 import ./reports { reports_in }
 import ./saved { finished_flat, in_doubt, write_trials }
 import ./simulators { blowing_up }
@@ -16,6 +16,43 @@ test "a simulator that prints in bold under tmux hasn't crashed" with scenarios 
     Exec.register("sim", Script { steps: [:stdout("\u{1b}[1mfinal\u{1b}[m\u{f} tap=100\r\n")] })
     expect run_command(tune_command).stderr
       == "trial 1  top=2.00  0.0 cents off, the best so far\nthe targets are met\n"
+  })
+}
+
+test "tones are found behind a progress line, in any order and among other words" with scenarios {
+  with_tool(() => {
+    write_plan(PlanFile {
+      tones: [Tone { name: "low", hz: 100 }, Tone { name: "high", hz: 200 }],
+      zones: [
+        Zone { name: "edge", min_mm: 2.8, max_mm: 2.8, mark: "e" },
+        Zone { name: "center", min_mm: 3.65, max_mm: 3.65, mark: "c" },
+      ],
+      layout: [" e", "ece"],
+      tolerance_cents: 17.25,
+    })
+
+    line = "50%\r\u{1b}[1mfinal\u{1b}[0m high=202 (converged) low=99"
+    Exec.register("sim", Script { steps: [:stdout(line)] })
+    result = run_command(tune_command)
+    expect result.exit_code == 1 and result.stderr.ends_with("has been tried or is forbidden\n")
+    expect result.stdout == """
+      Thickness map, from trial 1. It MISSES the tolerance of 17.25 cents.
+
+            2.80
+       2.80 3.65 2.80
+
+      Zone    Carve to       Allowed
+      edge     2.80 mm  2.80 to 2.80
+      center   3.65 mm  3.65 to 3.65
+
+      Tone  Simulated    Target  Cents
+      low     99.0 Hz  100.0 Hz  -17.4
+      high   202.0 Hz  200.0 Hz  +17.2
+
+      Trials: 1 finished, 0 cut short, 0 killed at a limit, 0 failed.
+      Repeatable crashes: 0.
+
+      """
   })
 }
 

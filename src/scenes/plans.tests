@@ -2,13 +2,15 @@
 import json { Json }
 import time
 import server/scenarios { write_file }
-import ../plan { Millimeters }
+import ../plan { Cents, Millimeters }
 
 // A field that's none is left out of the file, and so gets the program's own default.
 pub data PlanFile is Json {
   simulator: List<Text> = ["sim"],
   tones: List<Tone> = [Tone { name: "tap", hz: 100 }],
   zones: List<Zone>,
+  layout: List<Text>? = none,
+  tolerance_cents: Cents? = none,
   step_mm: Millimeters = 0.1,
   time_limit_seconds: time.Seconds = 10s,
   crash_radius_mm: Millimeters? = none,
@@ -21,7 +23,7 @@ pub data PlanFile is Json {
 }
 
 pub data Tone { name: Text, hz: Int }
-pub data Zone { name: Text, min_mm: Millimeters, max_mm: Millimeters }
+pub data Zone { name: Text, min_mm: Millimeters, max_mm: Millimeters, mark: Text? = none }
 pub type Entry = Map<Text, Millimeters>
 
 pub fn write_plan(plan: PlanFile) { write_file("plan.json", json.encode(plan)) }

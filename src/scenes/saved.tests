@@ -1,6 +1,7 @@
 // The trials in the scene's folder, which are read and written as the tuner does it.
 import server/scenarios { read_file }
 import ../folders { Folder }
+import ../pitch { Interval }
 import ../plan { Plan, Thickness }
 import ../results
 import ../trials { Failure, Finish, Outcome, Trial }
@@ -42,8 +43,8 @@ pub fn write_trials(history: [Trial]) {
 }
 
 // A trial that finished at 98 Hz, which is 35 cents flat.
-pub fn finished_flat(thickness: Thickness) -> Trial {
-  Trial { plate: [thickness], outcome: :finished(Finish { tones: [793765], wander: [] }) }
+pub fn finished_flat(thickness: Thickness, wander: List<Interval> = []) -> Trial {
+  Trial { plate: [thickness], outcome: :finished(Finish { tones: [793765], wander }) }
 }
 
 // A trial that failed for want of a license.

@@ -1,4 +1,5 @@
 // Which plates are run, when the search ends, and which plate it recommends.
+import exec { Script }
 import server/scenarios { CommandResult, read_file, run_command, start_command }
 import ../main { Pipes, tune_command, with_tool }
 import ../pty { Ptys }
@@ -65,6 +66,46 @@ test "a trial that succeeds on retry, or that's killed at the time limit, forbid
     // The search ends with a check, since the kills are in doubt.
     expect result.stderr.count("check  top=2.20  passed\n") == 1
     expect starts_of(Exec.calls, "top=2.20") == 3 and starts_of(Exec.calls, "top=2.30") == 2
+  })
+}
+
+test "a plate runs again once its time limit is raised, but not with another simulator"
+    with scenarios {
+  with_tool(() => {
+    one_plate = PlanFile { zones: top(3, 3), jobs: 1 }
+    write_plan(PlanFile { ..one_plate, time_limit_seconds: 500ms })
+    Exec.register("sim", Script { steps: [:stdout("final tap=100\n"), :sleep(2s)] })
+    first = run_command(tune_command)
+    expect first.exit_code == 1 and first.stderr.contains("killed at the time limit")
+    expect first.stdout == """
+      No plate to recommend: no trial within the plan's thicknesses and on its steps has finished.
+
+      Trials: 0 finished, 0 cut short, 1 killed at a limit, 0 failed.
+      Repeatable crashes: 0.
+
+      """
+
+    write_plan(PlanFile { ..one_plate, time_limit_seconds: 8s })
+    second = run_command(tune_command)
+    expect second.exit_code == 0 and second.stderr.starts_with("resuming after 1 trial\n")
+    expect second.stdout == """
+      Thickness map, from trial 2. Every tone is within the tolerance of 5.0 cents.
+
+      Zone  Carve to       Allowed
+      top    3.00 mm  3.00 to 3.00
+
+      Tone  Simulated    Target  Cents
+      tap    100.0 Hz  100.0 Hz   +0.0
+
+      Trials: 1 finished, 0 cut short, 1 killed at a limit, 0 failed.
+      Repeatable crashes: 0.
+
+      """
+
+    write_plan(PlanFile { ..one_plate, simulator: ["other"] })
+    third = run_command(tune_command)
+    expect third.exit_code == 2 and third.stdout.is_empty()
+    expect third.stderr.ends_with("it's for the simulator `sim`, so use another folder\n")
   })
 }
 
