@@ -92,6 +92,16 @@ test "a listed plate is retried, and listing it again doesn't run it again" with
   })
 }
 
+test "a listed plate that couldn't be started is still first in the next run" with scenarios {
+  with_tool(() => {
+    write_plan(PlanFile { ..listing, jobs: 1, first_plates: tops([2.7, 3.4]) })
+    Exec.register("sim", steady(100))
+    Ptys.open.answer_next(:failed(:denied))
+    expect run_command(tune_command).exit_code == 2
+    expect run_command(tune_command).exit_code == 0 and tops_run(Exec.calls) == "2.70"
+  })
+}
+
 test "a listed plate is never cut short, though the search's own are" with scenarios {
   with_tool(() => {
     for _ in 0..5 { Exec.register_once("sim", steady(98)) }

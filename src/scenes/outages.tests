@@ -5,7 +5,7 @@ import ../main { Pipes, tune_command, with_tool }
 import ../pty { Ptys }
 import ./plans { PlanFile, top, write_plan }
 import ./reports { events_in, no_license }
-import ./saved { finished_flat, in_doubt, write_trials }
+import ./saved { finished_flat, in_doubt, saved_trials, write_trials }
 import ./simulators { hanging, steady, unlicensed }
 
 with Ptys = Pipes {}
@@ -39,6 +39,17 @@ test "a check that doesn't pass sets aside the doubts, and the trouble that foll
         "2 finished, 0 cut short, 0 killed at a limit, 0 failed.\nRepeatable crashes: 0.\n"
           + "Set aside in outages: 2.\n"
       )
+  })
+}
+
+test "a check that can't be started is an error, and begins no outage" with scenarios {
+  with_tool(() => {
+    write_plan(PlanFile { zones: top(2, 2.1), max_trials: 2 })
+    write_trials([finished_flat(200), in_doubt(210)])
+    Ptys.open.answer_next(:failed(:denied))
+    result = run_command(tune_command)
+    expect result.exit_code == 2 and result.stderr.contains("can't run the simulator: ")
+    expect saved_trials() == [finished_flat(200), in_doubt(210)]
   })
 }
 

@@ -54,6 +54,18 @@ test "a full disk ends the search with an error, and the trial isn't reported" w
   })
 }
 
+test "a search that runs out of terminals keeps the trial that it had reported" with scenarios {
+  with_tool(() => {
+    write_plan(PlanFile { zones: top(2, 2.1), jobs: 1 })
+    Exec.register("sim", steady(105))
+    tuner = start_command(tune_command)
+    scenarios.wait(200ms)
+    Ptys.open.answer_next(:failed(:denied))
+    expect tuner.wait_for_exit(1s) == 2 and saved_trials().size == 1
+    expect saved_reports() == reports_in(tuner.stderr())
+  })
+}
+
 test "a trial that couldn't be saved isn't on the map of an interrupted search" with scenarios {
   with_tool(() => {
     write_plan(PlanFile { zones: top(2, 2), jobs: 3 })
