@@ -25,6 +25,12 @@ with open("runs", "a") as file: file.write("x")
 def note_pid():
     with open("pids", "a") as file: file.write(f"{os.getpid()}\\n")
 
+def wait_for_go(step=lambda: None):
+    "Returns once the script has made the file `go`, and takes the step over and over until then."
+    while not os.path.exists("go"):
+        step()
+        time.sleep(0.002)
+
 def daemon(megabytes=0):
     "Leaves an orphan in a session of its own, which ignores SIGTERM."
     if os.fork() == 0:
@@ -76,8 +82,13 @@ def survivors():
     return [pid for pid in pids() if Path("/proc", pid).exists()]
 
 
+def stat_fields(pid):
+    "Those after the process's name, which may hold spaces and parentheses."
+    return Path(f"/proc/{pid}/stat").read_text().rpartition(")")[2].split()
+
+
 def state_of(pid):
-    return Path(f"/proc/{pid}/stat").read_text().rpartition(")")[2].split()[0]
+    return stat_fields(pid)[0]
 
 
 def wait_for(condition):
@@ -85,6 +96,11 @@ def wait_for(condition):
     while not condition():
         assert time.monotonic() < deadline, "it never happened"
         time.sleep(0.02)
+
+
+def pause(tuner):
+    tuner.send_signal(signal.SIGTSTP)
+    wait_for(lambda: state_of(tuner.pid) == "T")
 
 
 def expect_end(tuner, exit_code, *texts):

@@ -5,7 +5,7 @@ import signal
 import time
 from pathlib import Path
 
-from harness import expect_end, pids, start, state_of, wait_for
+from harness import expect_end, pause, pids, start, stat_fields, state_of, wait_for
 
 SETTINGS = {"max_trials": 3, "check_after": 1, "recheck_seconds": 0.2, "crash_radius_mm": 0}
 
@@ -26,13 +26,13 @@ print("final tap=102")
 tuner = start("paused", """
 if run == 1:
     sys.exit("no license")
-while run == 2 and not os.path.exists("go"):
-    time.sleep(0.01)
+if run == 2:
+    wait_for_go()
 print("final tap=102")
 """, time_limit_seconds=3, **SETTINGS)
 wait_for(lambda: len(pids()) == 3)
-tuner.send_signal(signal.SIGTSTP)
-wait_for(lambda: state_of(tuner.pid) == state_of(pids()[2]) == "T")
+pause(tuner)
+wait_for(lambda: state_of(pids()[2]) == "T")
 time.sleep(3.5)
 Path("go").touch()
 tuner.send_signal(signal.SIGCONT)
@@ -46,7 +46,7 @@ print("final tap=102")
 
 
 def cpu_seconds(pid):
-    fields = Path(f"/proc/{pid}/stat").read_text().rpartition(")")[2].split()
+    fields = stat_fields(pid)
     return (int(fields[11]) + int(fields[12])) / os.sysconf("SC_CLK_TCK")
 
 
@@ -56,8 +56,7 @@ wait_for(lambda: Path("out/map.txt").exists() and "Set aside" in Path("out/map.t
 before = cpu_seconds(tuner.pid)
 time.sleep(2)
 assert cpu_seconds(tuner.pid) - before < 0.5
-tuner.send_signal(signal.SIGTSTP)
-wait_for(lambda: state_of(tuner.pid) == "T")
+pause(tuner)
 tuner.send_signal(signal.SIGKILL)
 expect_end(tuner, -signal.SIGKILL)
 Path("licensed").touch()

@@ -6,12 +6,8 @@ import time
 from contextlib import suppress
 from pathlib import Path
 
-from harness import Terminal, expect_end, in_bash, pids, prepare, start, start_cases, state_of, survivors, wait_for
-
-
-def pause(tuner):
-    tuner.send_signal(signal.SIGTSTP)
-    wait_for(lambda: state_of(tuner.pid) == "T")
+from harness import (
+    Terminal, expect_end, in_bash, pause, pids, prepare, start, start_cases, state_of, survivors, wait_for)
 
 
 def thread_states():
@@ -60,9 +56,7 @@ tuner = start_cases("shapes", SHAPES, """
 import ctypes, threading
 def work(step=lambda: None):
     with open("ready", "a") as file: file.write("\\n")
-    while not os.path.exists("go"):
-        step()
-        time.sleep(0.002)
+    wait_for_go(step)
     print("final tap=102")
 
 def in_child(job):
@@ -95,8 +89,7 @@ expect_end(tuner, 1, f"{len(SHAPES)} finished, 0 cut short, 0 killed at a limit,
 tuner = start("helper", """
 if os.fork() == 0:
     note_pid()
-    while not os.path.exists("go"):
-        time.sleep(0.01)
+    wait_for_go()
     print("final tap=100")
 """)
 wait_for(lambda: len(pids()) == 2 and state_of(pids()[0]) == "Z")
@@ -121,8 +114,7 @@ for kind in signal.SIGKILL, signal.SIGTERM, signal.SIGHUP:
 
 # However soon she changes her mind, it goes on.
 tuner = start("hasty", """
-while not os.path.exists("go"):
-    time.sleep(0.01)
+wait_for_go()
 print("final tap=100")
 """)
 wait_for(pids)

@@ -143,8 +143,7 @@ PAIR = """
 if sys.argv[1] == "top=2.00":
     daemon()
     time.sleep(100)
-while not os.path.exists("go"):
-    time.sleep(0.02)
+wait_for_go()
 print(f"final tap={open('tone').read()}")
 """
 
