@@ -91,6 +91,20 @@ def state_of(pid):
     return stat_fields(pid)[0]
 
 
+def thread_states():
+    "Of all the processes in the current trials' folder, apart from this script and the watchers."
+    states = set()
+    for pid in filter(str.isdigit, os.listdir("/proc")):
+        with suppress(OSError):
+            if int(pid) == os.getpid() or b"stet-exec" in Path(f"/proc/{pid}/cmdline").read_bytes():
+                continue
+            for thread in os.listdir(f"/proc/{pid}/task"):
+                with suppress(OSError):
+                    if os.path.samefile(f"/proc/{thread}/cwd", "."):
+                        states.add(state_of(thread))
+    return states
+
+
 def wait_for(condition):
     deadline = time.monotonic() + 30
     while not condition():

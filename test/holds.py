@@ -5,7 +5,7 @@ import signal
 import time
 from pathlib import Path
 
-from harness import Terminal, in_bash, prepare, state_of, wait_for
+from harness import Terminal, expect_end, in_bash, pids, prepare, start_cases, state_of, survivors, wait_for
 
 # Five steady trials finish. The sixth, once the file `held` is there, sets a mark that makes 150 Hz
 # hopeless. The seventh has estimated 150 Hz by then, and does the rest during the hold.
@@ -68,3 +68,17 @@ CASES = [
 for hold in "ctrl_s", "sigstop":
     for index, (rest, ending) in enumerate(CASES):
         run_held(f"{hold}{index}", hold, rest).expect_end(*ending)
+
+# SIGSTOP holds up only the tuner. A trial that ends meanwhile is kept, and another's time runs on.
+tuner = start_cases("stopped", [0.5, 100], """
+time.sleep(case)
+print("final tap=102")
+""", time_limit_seconds=2)
+wait_for(lambda: len(pids()) == 2)
+tuner.send_signal(signal.SIGSTOP)
+wait_for(lambda: len(survivors()) == 1)
+time.sleep(2)
+began = time.monotonic()
+tuner.send_signal(signal.SIGCONT)
+expect_end(tuner, 1, "1 finished, 0 cut short, 1 killed at a limit, 0 failed")
+assert time.monotonic() - began < 1.5

@@ -7,7 +7,7 @@ import sys
 import time
 from pathlib import Path
 
-from harness import Terminal, pids, prepare, state_of, survivors, wait_for
+from harness import Terminal, expect_end, pids, prepare, start, state_of, survivors, thread_states, wait_for
 
 # Each step starts the next process: a `child` in the same group, a `job` in a foreground group of its
 # own, or an `orphan`, which is a job whose parent exits once the file `leave` is there.
@@ -72,3 +72,19 @@ for length in range(3):
             assert is_paused(steps, is_tuner=True, expected=expected) == expected, steps
             seen.add(expected)
 assert seen == {True, False}
+
+# As a terminal's own command it has no shell to resume it, so Ctrl-Z does nothing.
+terminal = Terminal(prepare("launched", "time.sleep(100)"))
+wait_for(pids)
+terminal.type("\x1a")
+time.sleep(0.5)
+assert "T" not in thread_states()
+terminal.type("\x03")
+terminal.expect_end(-signal.SIGINT, "interrupted")
+
+# A shell that couldn't resume the tuner, as in $(...), starts it with SIGTSTP ignored.
+signal.signal(signal.SIGTSTP, signal.SIG_IGN)
+tuner = start("ignored", "time.sleep(0.5); print('final tap=100')")
+wait_for(pids)
+tuner.send_signal(signal.SIGTSTP)
+expect_end(tuner, 0, "1 finished")

@@ -1,28 +1,10 @@
 #!/usr/bin/env python3
 """Tries Ctrl-Z, with real processes."""
-import os
 import signal
 import time
-from contextlib import suppress
 from pathlib import Path
 
-from harness import (
-    Terminal, expect_end, in_bash, pause, pids, prepare, start, start_cases, state_of, survivors, wait_for)
-
-
-def thread_states():
-    "Of all the processes in the current trials' folder, apart from this script and the watchers."
-    states = set()
-    for pid in filter(str.isdigit, os.listdir("/proc")):
-        with suppress(OSError):
-            if int(pid) == os.getpid() or b"stet-exec" in Path(f"/proc/{pid}/cmdline").read_bytes():
-                continue
-            for thread in os.listdir(f"/proc/{pid}/task"):
-                with suppress(OSError):
-                    if os.path.samefile(f"/proc/{thread}/cwd", "."):
-                        states.add(state_of(thread))
-    return states
-
+from harness import expect_end, in_bash, pause, pids, start, start_cases, state_of, survivors, thread_states, wait_for
 
 # It prints more than a terminal holds, so it can't end while the tuner is away.
 tuner = start("talkative", """
@@ -121,34 +103,4 @@ wait_for(pids)
 tuner.send_signal(signal.SIGTSTP)
 tuner.send_signal(signal.SIGCONT)
 Path("go").touch()
-expect_end(tuner, 0, "1 finished")
-
-# SIGSTOP holds up only the tuner. A trial that ends meanwhile is kept, and another's time runs on.
-tuner = start_cases("stopped", [0.5, 100], """
-time.sleep(case)
-print("final tap=102")
-""", time_limit_seconds=2)
-wait_for(lambda: len(pids()) == 2)
-tuner.send_signal(signal.SIGSTOP)
-wait_for(lambda: len(survivors()) == 1)
-time.sleep(2)
-began = time.monotonic()
-tuner.send_signal(signal.SIGCONT)
-expect_end(tuner, 1, "1 finished, 0 cut short, 1 killed at a limit, 0 failed")
-assert time.monotonic() - began < 1.5
-
-# As a terminal's own command it has no shell to resume it, so Ctrl-Z does nothing.
-terminal = Terminal(prepare("launched", "time.sleep(100)"))
-wait_for(pids)
-terminal.type("\x1a")
-time.sleep(0.5)
-assert "T" not in thread_states()
-terminal.type("\x03")
-terminal.expect_end(-signal.SIGINT, "interrupted")
-
-# A shell that couldn't resume the tuner, as in $(...), starts it with SIGTSTP ignored.
-signal.signal(signal.SIGTSTP, signal.SIG_IGN)
-tuner = start("ignored", "time.sleep(0.5); print('final tap=100')")
-wait_for(pids)
-tuner.send_signal(signal.SIGTSTP)
 expect_end(tuner, 0, "1 finished")
