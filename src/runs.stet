@@ -32,7 +32,7 @@ const max_turn_bytes = 4000
 const max_look_time = 20ms
 
 // What the tuner has seen of a run, and has done about it. A run lasts until all of its processes
-// are gone, so in the last three states it's only waited for.
+// are gone, so the last three states are those of a run that's ending.
 type State =
   | simulating(deadline: MonotonicTime)
   | helpers_left(deadline: MonotonicTime)  // The simulator itself has exited.
@@ -253,6 +253,7 @@ pub fn Runs.cut_hopeless_short(edit self, plan: Plan, rule: Cutoff) {
   }
 }
 
+// The tuner mustn't have seen it exit, or have a reason already for stopping it.
 fn Run.may_be_cut_short(self) -> Bool {
   @choice.kind is :cuttable_trial and @state is :simulating(_) | :out_of_time
 }
